@@ -1,0 +1,40 @@
+// What a household does for itself. No route here takes an id, so none can reach another household.
+import error
+import json { Json }
+import time
+import server/http { Request, Response, SignedIn }
+import server/verbs { Verbs }
+import ./calendar
+import ./household { Household }
+import ./profile { People, Profile, Region }
+import ./state { database }
+import ./views { HouseholdView }
+
+pub fn add_routes(edit router: http.Router<Text>) {
+  router.read("GET /household", show)
+  router.write("PUT /household", save_profile)
+}
+
+fn show(caller: SignedIn<Text>) -> HouseholdView {
+  state = database.state()
+  views.of_household(caller.id, error.found(state.households.get(caller.id)))
+}
+
+data NewProfile is Json { region: Region, size: People, birth_year: time.Year }
+
+// The first call registers the household, and later ones change its profile.
+fn save_profile(caller: SignedIn<Text>, request: Request, new: NewProfile) -> Response {
+  database.write(request, caller, (state, tx) => {
+    today = state.today(tx.now)
+    profile = Profile { region: new.region, size: new.size, birth_year: new.birth_year }
+    age = profile.age_in(calendar.date_of(today).year)
+    error.check(18 <= age <= 130, "the head of the household must be 18 to 130", code: "bad_age")
+
+    is_new = not state.households.has(tx.user_id)
+    var household =
+      state.households.get(tx.user_id) else Household(state.households.size(), profile)
+    household.set_profile(today, profile)
+    state.households.put(tx.user_id, household)
+    http.json_of(if is_new { 201 } else { 200 }, views.of_household(tx.user_id, household))
+  })
+}

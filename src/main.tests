@@ -1,0 +1,60 @@
+// These tests run the real server on a simulated network, disk and clock, which starts on
+// 2027-03-01 at 09:00 UTC.
+import json
+import server/access_test { Customer }
+import server/request_search
+import server/scenarios { Reply, TestClient, anonymous, as_user, kill, start }
+
+fn with_server(scene: fn()) { scenarios.run(main, scene) }
+
+fn sign_up(name: Str) -> TestClient {
+  as_user(name)
+    .with_login(anonymous().post("/signup", "name={name}&password={name}+password", :form))
+}
+
+fn log_in(name: Str) -> TestClient {
+  as_user(name)
+    .with_login(anonymous().post("/login", "name={name}&password={name}+password", :form))
+}
+
+fn put_profile(client: TestClient, region: Str, size: Int = 2, birth_year: Int = 1980) -> Reply {
+  body = json.object().put("region", region).put("size", size).put("birth_year", birth_year)
+  client.put("/household", body.finish())
+}
+
+fn register(name: Str, region: Str, size: Int = 2, birth_year: Int = 1980) -> TestClient {
+  client = sign_up(name)
+  expect put_profile(client, region, size, birth_year).status() == 201
+  client
+}
+
+test "a household registers and edits its profile, which outlasts a crash" with scenarios {
+  with_server(() => {
+    ann = sign_up("ann")
+    expect ann.get("/household").status() == 404
+    expect put_profile(ann, "north", size: 0).status() == 400
+    expect put_profile(ann, "north", birth_year: 2010).text_at("error") == "bad_age"
+    expect put_profile(ann, "north", birth_year: 2009).status() == 201
+    expect put_profile(ann, "south").status() == 200
+
+    kill()
+    start([])
+    expect ann.get("/household").text_at("region") == "south"
+  })
+}
+
+fn set_up_customer(name: Str) -> Customer {
+  (owner, spare) = (register(name, "north"), log_in(name))
+  Customer { people: [owner], leavers: [(spare, spare.new_request("POST", "/logout", ""))] }
+}
+
+test "each route keeps households apart" with scenarios {
+  set_time_limit(5m)
+  access_test.run(with_server, set_up_customer)
+}
+
+// This sends thousands of generated requests, and fails if one breaks a rule in state.stet, causes
+// a panic or gets a 500.
+test "no sequence of requests breaks a rule" (seed: request_search.Seed) with scenarios {
+  request_search.run(with_server, seed, set_up_customer)
+}
