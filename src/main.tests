@@ -5,7 +5,9 @@ import server/access_test { Customer }
 import server/request_search
 import server/scenarios { Reply, TestClient, anonymous, as_user, kill, start }
 
-fn with_server(scene: fn()) { scenarios.run(main, scene) }
+fn with_server(scene: fn()) {
+  scenarios.run(main, settings: ["ADMIN_NAME=root", "ADMIN_PASSWORD=root password"], scene)
+}
 
 fn sign_up(name: Str) -> TestClient {
   as_user(name)
@@ -15,6 +17,16 @@ fn sign_up(name: Str) -> TestClient {
 fn log_in(name: Str) -> TestClient {
   as_user(name)
     .with_login(anonymous().post("/login", "name={name}&password={name}+password", :form))
+}
+
+fn set_role(client: TestClient, name: Str, role: Str) -> Int {
+  client.put("/roles", json.object().put("name", name).put("role", role).finish()).status()
+}
+
+fn hire(name: Str, role: Str) -> TestClient {
+  client = sign_up(name)
+  expect set_role(log_in("root"), name, role) == 204
+  client
 }
 
 fn put_profile(client: TestClient, region: Str, size: Int = 2, birth_year: Int = 1980) -> Reply {
@@ -43,9 +55,29 @@ test "a household registers and edits its profile, which outlasts a crash" with 
   })
 }
 
+test "staff give out roles up to their own, and can take them back" with scenarios {
+  with_server(() => {
+    (mia, ann) = (hire("mia", "manager"), sign_up("ann"))
+    expect set_role(ann, "ann", "manager") == 403
+    expect set_role(mia, "ann", "admin") == 403
+    expect set_role(mia, "root", "household") == 403
+    expect set_role(mia, "nobody", "analyst") == 404
+    expect set_role(mia, "ann", "analyst") == 204
+    expect set_role(ann, "ann", "manager") == 403
+
+    expect set_role(log_in("root"), "mia", "household") == 204
+    expect set_role(mia, "ann", "household") == 403
+  })
+}
+
 fn set_up_customer(name: Str) -> Customer {
   (owner, spare) = (register(name, "north"), log_in(name))
-  Customer { people: [owner], leavers: [(spare, spare.new_request("POST", "/logout", ""))] }
+  Customer {
+    people: [owner],
+    staff: [log_in("root")],
+    staff_only: ["/roles"],
+    leavers: [(spare, spare.new_request("POST", "/logout", ""))],
+  }
 }
 
 test "each route keeps households apart" with scenarios {

@@ -1,0 +1,17 @@
+// The roles that an account can have. Each may do all that the ones before it may.
+import json { Json }
+import server/http
+import server/verbs
+
+pub table Role | rank: Int {
+  household    | 0
+  analyst      | 1
+  manager      | 2
+  admin        | 3
+}
+
+pub Role is Json
+
+// A handler takes one of these as its caller.
+pub type Analyst = verbs.HasRole<Text, 1>
+pub type Manager = http.Staff<Text>  // main sets the staff role to a manager's rank.
