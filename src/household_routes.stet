@@ -30,9 +30,14 @@ fn save_profile(caller: SignedIn<Text>, request: Request, new: NewProfile) -> Re
     age = profile.age_in(calendar.date_of(today).year)
     error.check(18 <= age <= 130, "the head of the household must be 18 to 130", code: "bad_age")
 
-    is_new = not state.households.has(tx.user_id)
-    var household =
-      state.households.get(tx.user_id) else Household(state.households.size(), profile)
+    known = state.households.get(tx.user_id)
+    is_new = known is none
+
+    // A household may stay in a region that has since been dropped from the targets.
+    is_region = state.targets.regions.has(new.region) or known?.profile.region == some(new.region)
+    error.check(is_region, "the region must be one of those at /regions", code: "bad_region")
+
+    var household = known else Household(state.households.size(), profile)
     household.set_profile(today, profile)
     state.households.put(tx.user_id, household)
     http.json_of(if is_new { 201 } else { 200 }, views.of_household(tx.user_id, household))

@@ -5,8 +5,23 @@ import server/access_test { Customer }
 import server/request_search
 import server/scenarios { Reply, TestClient, anonymous, as_user, kill, start }
 
+// The server has three regions, and wants nobody yet.
 fn with_server(scene: fn()) {
-  scenarios.run(main, settings: ["ADMIN_NAME=root", "ADMIN_PASSWORD=root password"], scene)
+  scenarios.run(main, settings: ["ADMIN_NAME=root", "ADMIN_PASSWORD=root password"], () => {
+    set_targets(
+      log_in("root"),
+      `{"regions":{"north":0,"south":0,"east":0},"sizes":{"1":0,"2":0},"ages":{"18-34":0,"65+":0}}`,
+    )
+    scene()
+  })
+}
+
+fn set_targets(manager: TestClient, targets: Str) {
+  expect manager.put("/targets", targets).status() == 200
+}
+
+fn set_policy(manager: TestClient, changes: Str) {
+  expect manager.patch("/policy", changes).status() == 200
 }
 
 fn sign_up(name: Str) -> TestClient {
@@ -70,12 +85,41 @@ test "staff give out roles up to their own, and can take them back" with scenari
   })
 }
 
+test "managers set the policy and the targets, and analysts only read them" with scenarios {
+  with_server(() => {
+    (mia, ada) = (hire("mia", "manager"), hire("ada", "analyst"))
+    set_policy(mia, `{"max_stay_days":90}`)
+    set_policy(mia, `{"rest_days":30}`)
+    expect mia.patch("/policy", `{"rest_days":0}`).status() == 400
+    expect ada.patch("/policy", `{"rest_days":1}`).status() == 403
+    policy = ada.get("/policy")
+    expect policy.int_at("max_stay_days") == 90 and policy.int_at("rest_days") == 30
+
+    targets = `{"regions":{"west":3},"sizes":{"1":1,"5+":2},"ages":{"18-34":3}}`
+    set_targets(mia, targets)
+    expect mia.put("/targets", `{"sizes":{"6":1}}`).status() == 400
+    expect mia.put("/targets", `{"regions":{"west":-1}}`).status() == 400
+    expect ada.put("/targets", `{}`).status() == 403
+    expect ada.get("/targets").body == targets
+  })
+}
+
+test "a household can only move to a region that's listed" with scenarios {
+  with_server(() => {
+    ann = register("ann", "north")
+    set_targets(log_in("root"), `{"regions":{"west":0}}`)
+    expect ann.get("/regions").json_at("regions") == `["west"]`
+    expect put_profile(ann, "south").text_at("error") == "bad_region"
+    expect put_profile(ann, "north", size: 3).status() == 200
+  })
+}
+
 fn set_up_customer(name: Str) -> Customer {
   (owner, spare) = (register(name, "north"), log_in(name))
   Customer {
     people: [owner],
     staff: [log_in("root")],
-    staff_only: ["/roles"],
+    staff_only: ["/roles", "/policy", "/targets"],
     leavers: [(spare, spare.new_request("POST", "/logout", ""))],
   }
 }

@@ -9,3 +9,37 @@ pub data Profile { region: Region, size: People, birth_year: time.Year }
 
 // The age that the head of the household reaches in that year.
 pub fn Profile.age_in(self, year: time.Year) -> Int { year - @birth_year }
+
+pub table SizeBand | label: Str {
+  one              | "1"
+  two              | "2"
+  three            | "3"
+  four             | "4"
+  five_or_more     | "5+"
+}
+
+pub table AgeBand | label: Str {
+  under_35        | "18-34"
+  under_50        | "35-49"
+  under_65        | "50-64"
+  over_64         | "65+"
+}
+
+// A band is written as its label, so that it can be the name of a field in JSON.
+pub SizeBand is Shown {
+  fn text(self) -> Text { @label }
+}
+
+pub AgeBand is Shown {
+  fn text(self) -> Text { @label }
+}
+
+pub SizeBand is FromText {
+  misfit = "must be 1, 2, 3, 4 or 5+"
+  fn read(text: Str) -> SizeBand? { SizeBand.all.first_where(band => band.label == text) }
+}
+
+pub AgeBand is FromText {
+  misfit = "must be 18-34, 35-49, 50-64 or 65+"
+  fn read(text: Str) -> AgeBand? { AgeBand.all.first_where(band => band.label == text) }
+}

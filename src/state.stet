@@ -3,10 +3,13 @@ import server/saved_state { Tx }
 import server/store
 import ./calendar { Day }
 import ./household { Household }
+import ./policy { Policy, Targets }
 
 pub type State {
   // A household's key is the id of its account.
   pub households: store.Table<Text, Household> = store.Table(),
+  pub policy: Policy = Policy {},
+  pub targets: Targets = Targets {},
   last_change_on: Day = 0,
 }
 
@@ -26,7 +29,7 @@ pub State is saved_state.Stored {
 
   fn rules(before: State, after: State, edit tx: Tx) {
     // A new table won't compile until it's listed here.
-    State { households, last_change_on: _ } = after
+    State { households, policy: _, targets: _, last_change_on: _ } = after
 
     none_removed = households.all_changes(before.households, (_, _, row) => row is not none)
     tx.guard_rule("a household's history is never removed", none_removed)

@@ -13,7 +13,18 @@ data Profile is Json { region: Text, size: Int, birth_year: Int }
 // Starts the server, and waits until it says that it's ready.
 fn start() -> exec.Child {
   program = settings.program("PROGRAM") else panic("PROGRAM isn't set")
-  options = exec.Start { output: :pipe, error: :inherit, overrides: exec.any_environment() }
+  admin = [
+    exec.EnvVar { name: "ADMIN_NAME", value: "root" },
+    exec.EnvVar { name: "ADMIN_PASSWORD", value: "a long password" },
+  ]
+
+  options = exec.Start {
+    output: :pipe,
+    error: :inherit,
+    settings: admin,
+    overrides: exec.any_environment(),
+  }
+
   :started(server) = exec.start(program, options) else panic("the server didn't start")
   if Exec.stream(server, :output)?.next() is none { panic("the server didn't start") }
   server
@@ -22,9 +33,10 @@ fn start() -> exec.Child {
 fn main() {
   url = settings.url("URL") else panic("URL isn't set")
   var api = web.Client { site: web.site(url) }, server = start()
-  login = Login { name: "ann", password: "a long password" }
-  token = api.post_json<Joined>("/signup", json.encode(login)).token
+  login = Login { name: "root", password: "a long password" }
+  token = api.post_json<Joined>("/login", json.encode(login)).token
   api.auth = web.bearer_from_secret(copy token, url)
+  _ = api.request("/targets", web.Request { method: "PUT", body: :json(`{"regions":{"north":1}}`) })
   profile = Profile { region: "north", size: 2, birth_year: 1980 }
   _ = api.request("/household", web.Request { method: "PUT", body: :json(json.encode(profile)) })
 

@@ -1,0 +1,22 @@
+// What managers set.
+import json { Json }
+import ./profile { AgeBand, Region, SizeBand }
+
+// A century is far more than any panel needs.
+pub type Days = Int where 1 <= it <= 36_500
+pub type Households = Int where 0 <= it <= 1_000_000
+
+pub data Policy { max_stay_days: Days = 730, rest_days: Days = 365 }
+pub Policy is Json
+
+type RegionTargets = Map<Region, Households> where it.size <= 1_000
+
+// How many households the panel should have in each group. A group that's left out has a target
+// of 0.
+pub data Targets {
+  regions: RegionTargets = Map(),
+  sizes: Map<SizeBand, Households> = Map(),
+  ages: Map<AgeBand, Households> = Map(),
+}
+
+pub Targets is Json
