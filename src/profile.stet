@@ -43,3 +43,35 @@ pub AgeBand is FromText {
   misfit = "must be 18-34, 35-49, 50-64 or 65+"
   fn read(text: Str) -> AgeBand? { AgeBand.all.first_where(band => band.label == text) }
 }
+
+// A part of the population that has a target.
+pub type Group = region(Region) | size(SizeBand) | age(AgeBand)
+
+// The three groups that a household is in.
+pub data Traits { region: Region, size: SizeBand, age: AgeBand }
+
+pub fn Traits.is_in(self, group: Group) -> Bool {
+  match group {
+    :region(region) => region == @region
+    :size(band) => band == @size
+    :age(band) => band == @age
+  }
+}
+
+pub fn Profile.traits_in(self, year: time.Year) -> Traits {
+  Traits { region: @region, size: size_band(@size), age: age_band(@age_in(year)) }
+}
+
+table size_band(people: People) -> SizeBand {
+  1    => :one
+  2    => :two
+  3    => :three
+  4    => :four
+  else => :five_or_more
+}
+
+fn age_band(age: Int) -> AgeBand {
+  if age < 35 { return :under_35 }
+  if age < 50 { return :under_50 }
+  if age < 65 { :under_65 } else { :over_64 }
+}
