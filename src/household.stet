@@ -2,7 +2,13 @@
 // date, and leaves the days before that as they were.
 import server/store
 import ./calendar { Day }
+import ./policy { Policy }
 import ./profile { Profile }
+import ./stay { Stay }
+
+pub type Status = waiting | invited | member | resting
+
+pub type Refusal = not_eligible | no_offer
 
 // A profile that was replaced on the day `until`.
 data FormerProfile { profile: Profile, until: Day }
@@ -11,12 +17,50 @@ pub type Household {
   pub readonly number: Int,  // Households are numbered in the order that they registered.
   pub readonly profile: Profile,
   former_profiles: List<FormerProfile> = [],  // The oldest is first.
+  pub readonly stays: List<Stay> = [],
+  pub readonly answer_by: Day? = none,  // The last day of its latest offer, unless it has answered.
+  waits_until: Day,                     // It isn't invited before this, even if it has rested.
 }
+  // No household returns before its rest is over.
+  // allow(slow-guard): a household has few stays, since each takes an invitation and a rest.
+  claim every later in 0..@stays.size {
+    every earlier in 0..later {
+      @stays[later].start - @stays[earlier].end >= @stays[earlier].rest_days
+    }
+  }
 
 pub Household is store.Row
 
-pub fn Household.new(number: Int, take profile: Profile) -> Household {
-  Household { number, profile }
+pub fn Household.new(today: Day, number: Int, take profile: Profile) -> Household {
+  Household { number, profile, waits_until: today }
+}
+
+// Whether it's in the valid membership of that day.
+pub fn Household.is_member_on(self, day: Day) -> Bool {
+  claim if result {
+    any stay in @stays { stay.start <= day < stay.start + stay.term_days }
+  }
+
+  @stays.any(stay => stay.covers(day))
+}
+
+pub fn Household.has_offer(self, today: Day) -> Bool { @answer_by is some(last) and today <= last }
+
+fn Household.has_rested(self, today: Day) -> Bool { @stays.all(stay => stay.rested_on() <= today) }
+
+// The day that it joined the line for an invitation, or will.
+pub fn Household.available_on(self) -> Int {
+  if @stays.last() is some(stay) { max(stay.rested_on(), @waits_until) } else { @waits_until }
+}
+
+pub fn Household.is_eligible(self, today: Day) -> Bool {
+  @has_rested(today) and @waits_until <= today and not @has_offer(today)
+}
+
+pub fn Household.status(self, today: Day) -> Status {
+  if @is_member_on(today) { return :member }
+  if @has_offer(today) { return :invited }
+  if @is_eligible(today) { :waiting } else { :resting }
 }
 
 pub fn Household.profile_on(self, day: Day) -> read Profile {
@@ -28,10 +72,61 @@ pub fn Household.profile_on(self, day: Day) -> read Profile {
 }
 
 pub fn Household.set_profile(edit self, today: Day, take profile: Profile) {
+  claim @has_same_past(old self, today)
+
   // Only the last profile of each day is kept, so repeated edits don't grow the row.
   if profile != @profile and @former_profiles.all(former => former.until < today) {
     @former_profiles.push(FormerProfile { profile: @profile, until: today })
   }
 
   @profile = profile
+}
+
+pub fn Household.invite(edit self, today: Day, policy: Policy) {
+  claim succeeds == (old self).is_eligible(today)
+  claim @has_same_past(old self, today)
+
+  // An offer never goes to a household that's on the panel or resting.
+  claim if succeeds {
+    every stay in @stays { today - stay.end >= stay.rest_days }
+  }
+
+  if not @is_eligible(today) { fail Refusal.not_eligible }
+  last_day = today + policy.offer_days
+  @answer_by = last_day
+  @waits_until = last_day + 1 + policy.reinvite_days  // in case it never answers
+}
+
+pub fn Household.accept(edit self, today: Day, policy: Policy) {
+  claim @has_same_past(old self, today)
+  claim if succeeds {
+    (old self).has_offer(today)
+      and @stays.last() is some(stay)
+      and stay.start == today
+      and stay.term_days == policy.max_stay_days
+      and stay.rest_days == policy.rest_days
+  }
+
+  if not @has_offer(today) { fail Refusal.no_offer }
+  if not @has_rested(today) { panic("an offer is only made after the rest is over") }
+  @stays.push(Stay(today, policy.max_stay_days, policy.rest_days))
+  @answer_by = none
+  @waits_until = today
+}
+
+pub fn Household.decline(edit self, today: Day, policy: Policy) {
+  claim @has_same_past(old self, today)
+
+  if not @has_offer(today) { fail Refusal.no_offer }
+  @answer_by = none
+  @waits_until = today + policy.reinvite_days
+}
+
+// Analysts see the same for each day before today.
+spec fn Household.has_same_past(self, before: Household, today: Day) -> Bool {
+  every day: Day {
+    if day < today {
+      @is_member_on(day) == before.is_member_on(day) and @profile_on(day) == before.profile_on(day)
+    }
+  }
 }

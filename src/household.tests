@@ -3,7 +3,7 @@ import ./profile { Region }
 fn living_in(region: Region) -> Profile { Profile { region, size: 2, birth_year: 1980 } }
 
 test "a new profile applies from today, and earlier days keep theirs" {
-  var household = Household(0, living_in("north"))
+  var household = Household(0, 0, living_in("north"))
   household.set_profile(10, living_in("east"))
   household.set_profile(10, living_in("south"))
   household.set_profile(20, living_in("west"))
@@ -11,4 +11,49 @@ test "a new profile applies from today, and earlier days keep theirs" {
   regions = [9, 10, 19, 20].map(day => copy household.profile_on(day).region)
   expect regions == ["north", "south", "south", "west"]
   expect household.former_profiles.size == 2
+}
+
+const short_terms = Policy { max_stay_days: 10, rest_days: 5, offer_days: 2, reinvite_days: 3 }
+
+fn invited_on(day: Day) -> Household {
+  var household = Household(day, 0, living_in("north"))
+  household.invite(day, short_terms)
+  household
+}
+
+fn joined_on(day: Day) -> Household {
+  var household = invited_on(day)
+  household.accept(day, short_terms)
+  household
+}
+
+test "a household serves its term, rests, and can then return" {
+  var household = joined_on(100)
+  expect not household.is_member_on(99)
+  expect [100, 109, 110, 114, 115].map(day => household.status(day))
+    == [:member, :member, :resting, :resting, :waiting]
+  expect household.invite(114, short_terms) fails :not_eligible
+  expect household.available_on() == 115
+
+  household.invite(115, short_terms)
+  household.accept(115, short_terms)
+  expect household.is_member_on(109) and not household.is_member_on(114)
+  expect household.is_member_on(115)
+}
+
+test "an offer lapses, and the next has to wait" {
+  var household = invited_on(100)
+  expect [102, 103, 105, 106].map(day => household.status(day))
+    == [:invited, :resting, :resting, :waiting]
+  expect household.invite(101, short_terms) fails :not_eligible
+  expect household.accept(103, short_terms) fails :no_offer
+}
+
+test "an offer is answered once" {
+  var declined = invited_on(100), accepted = joined_on(100)
+  declined.decline(101, short_terms)
+  expect declined.accept(101, short_terms) fails :no_offer
+  expect not declined.is_eligible(103) and declined.is_eligible(104)
+  expect accepted.accept(100, short_terms) fails :no_offer
+  expect accepted.decline(100, short_terms) fails :no_offer
 }

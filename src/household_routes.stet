@@ -37,7 +37,7 @@ fn save_profile(caller: SignedIn<Text>, request: Request, new: NewProfile) -> Re
     is_region = state.targets.regions.has(new.region) or known?.profile.region == some(new.region)
     error.check(is_region, "the region must be one of those at /regions", code: "bad_region")
 
-    var household = known else Household(state.households.size(), profile)
+    var household = known else Household(today, state.households.size(), profile)
     household.set_profile(today, profile)
     state.households.put(tx.user_id, household)
     http.json_of(if is_new { 201 } else { 200 }, views.of_household(tx.user_id, household))

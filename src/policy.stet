@@ -6,7 +6,13 @@ import ./profile { AgeBand, Region, SizeBand }
 pub type Days = Int where 1 <= it <= 36_500
 pub type Households = Int where 0 <= it <= 1_000_000
 
-pub data Policy { max_stay_days: Days = 730, rest_days: Days = 365 }
+pub data Policy {
+  max_stay_days: Days = 730,
+  rest_days: Days = 365,
+  offer_days: Days = 14,     // An offer is open on the day that it's made, and for this many more.
+  reinvite_days: Days = 30,  // The wait after an offer has been declined or has lapsed.
+}
+
 pub Policy is Json
 
 type RegionTargets = Map<Region, Households> where it.size <= 1_000

@@ -6,7 +6,7 @@ import ./profile { Profile }
 fn is_allowed(make_edit: fn(edit State)) -> Bool {
   var before = State {}
   profile = Profile { region: "north", size: 2, birth_year: 1940 }
-  before.households.insert("ann", Household(0, profile))
+  before.households.insert("ann", Household(0, 0, profile))
 
   var after = copy before, tx = saved_state.fake_tx("ann", Moment.epoch())
   make_edit(edit after)
