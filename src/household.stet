@@ -4,11 +4,10 @@ import server/store
 import ./calendar { Day }
 import ./policy { Policy }
 import ./profile { Profile }
+import ./refusals { Refusal }
 import ./stay { Stay }
 
 pub type Status = waiting | invited | member | resting
-
-pub type Refusal = not_eligible | no_offer
 
 // A profile that was replaced on the day `until`.
 data FormerProfile { profile: Profile, until: Day }

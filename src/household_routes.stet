@@ -3,21 +3,30 @@ import error
 import json { Json }
 import time
 import server/http { Request, Response, SignedIn }
+import server/saved_state { Tx }
 import server/verbs { Verbs }
-import ./calendar
+import ./calendar { Day }
 import ./household { Household }
+import ./policy { Policy }
 import ./profile { People, Profile, Region }
-import ./state { database }
+import ./refusals { Refusal }
+import ./state { database, State }
 import ./views { HouseholdView }
 
 pub fn add_routes(edit router: http.Router<Text>) {
   router.read("GET /household", show)
   router.write("PUT /household", save_profile)
+  router.write("POST /household/accept", accept)
+  router.write("POST /household/decline", decline)
 }
 
 fn show(caller: SignedIn<Text>) -> HouseholdView {
   state = database.state()
-  views.of_household(caller.id, error.found(state.households.get(caller.id)))
+  views.of_household(
+    caller.id,
+    error.found(state.households.get(caller.id)),
+    state.today(Clock.now()),
+  )
 }
 
 data NewProfile is Json { region: Region, size: People, birth_year: time.Year }
@@ -40,6 +49,31 @@ fn save_profile(caller: SignedIn<Text>, request: Request, new: NewProfile) -> Re
     var household = known else Household(today, state.households.size(), profile)
     household.set_profile(today, profile)
     state.households.put(tx.user_id, household)
-    http.json_of(if is_new { 201 } else { 200 }, views.of_household(tx.user_id, household))
+    http.json_of(if is_new { 201 } else { 200 }, views.of_household(tx.user_id, household, today))
   })
+}
+
+fn accept(caller: SignedIn<Text>, request: Request) -> Response {
+  database.write(request, caller, (state, tx) => {
+    change_own(edit state, tx, (household, today, policy) => household.accept(today, policy))
+  })
+}
+
+fn decline(caller: SignedIn<Text>, request: Request) -> Response {
+  database.write(request, caller, (state, tx) => {
+    change_own(edit state, tx, (household, today, policy) => household.decline(today, policy))
+  })
+}
+
+// Changes the caller's household, and responds with it.
+fn change_own(
+  edit state: State,
+  tx: Tx,
+  change: fn(edit Household, Day, Policy) fails Refusal,
+) -> Response {
+  today = state.today(tx.now)
+  var household = error.found(state.households.get(tx.user_id))
+  change(edit household, today, state.policy) catch refusal { fail refusal.to_error() }
+  state.households.put(tx.user_id, household)
+  http.json_of(200, views.of_household(tx.user_id, household, today))
 }

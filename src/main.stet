@@ -12,12 +12,14 @@ import server/saved_state
 import ./access { Role }
 import ./accounts
 import ./household_routes
+import ./manager_routes
 import ./policy_routes
 import ./state { database }
 
 fn add_routes(edit router: http.Router<Text>) {
   accounts.add_routes(edit router)
   household_routes.add_routes(edit router)
+  manager_routes.add_routes(edit router)
   policy_routes.add_routes(edit router)
   router.health("/healthz", () => true)
 }

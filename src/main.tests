@@ -1,17 +1,15 @@
 // These tests run the real server on a simulated network, disk and clock, which starts on
 // 2027-03-01 at 09:00 UTC.
 import json
+import tasks
 import server/access_test { Customer }
 import server/request_search
-import server/scenarios { Reply, TestClient, anonymous, as_user, kill, start }
+import server/scenarios { Reply, TestClient, anonymous, as_user, day, kill, move_clock, start }
 
 // The server has three regions, and wants nobody yet.
 fn with_server(scene: fn()) {
   scenarios.run(main, settings: ["ADMIN_NAME=root", "ADMIN_PASSWORD=root password"], () => {
-    set_targets(
-      log_in("root"),
-      `{"regions":{"north":0,"south":0,"east":0},"sizes":{"1":0,"2":0},"ages":{"18-34":0,"65+":0}}`,
-    )
+    set_targets(log_in("root"), `{"regions":{"north":0,"south":0,"east":0}}`)
     scene()
   })
 }
@@ -53,6 +51,20 @@ fn register(name: Str, region: Str, size: Int = 2, birth_year: Int = 1980) -> Te
   client = sign_up(name)
   expect put_profile(client, region, size, birth_year).status() == 201
   client
+}
+
+fn id_of(client: TestClient) -> Text { client.get("/household").text_at("id") }
+
+fn status_of(client: TestClient) -> Text { client.get("/household").text_at("status") }
+
+fn act(client: TestClient, action: Str, body: Str = "") -> Reply {
+  client.post("/household/{action}", body)
+}
+
+// Runs a round of invitations, and returns the ids of those who were chosen.
+fn invite(manager: TestClient, round: Str = `{}`) -> List<Text> {
+  reply = manager.post("/invitations", round)
+  List.filled_by(reply.int_at("households.size"), i => reply.text_at("households.{i}"))
 }
 
 test "a household registers and edits its profile, which outlasts a crash" with scenarios {
@@ -114,12 +126,85 @@ test "a household can only move to a region that's listed" with scenarios {
   })
 }
 
+test "invitations fill several shortages at once, and allow for unanswered offers" with scenarios {
+  with_server(() => {
+    root = log_in("root")
+    set_targets(root, `{"regions":{"north":2,"south":0},"sizes":{"1":1},"ages":{"65+":1}}`)
+    (ann, bo) = (register("ann", "north"), register("bo", "north"))
+    (cy, di) = (register("cy", "south"), register("di", "north", size: 1, birth_year: 1950))
+
+    expect invite(root, `{"limit":1}`) == [id_of(di)]
+    expect invite(root) == [id_of(ann)]
+    expect invite(root) == []
+    expect ann.get("/household").text_at("answer_by") == "2027-03-15"
+    expect act(cy, "accept").text_at("error") == "no_offer"
+
+    expect act(di, "accept").text_at("status") == "member"
+    expect act(ann, "decline").text_at("status") == "resting"
+    expect invite(root) == [id_of(bo)]
+  })
+}
+
+test "a place goes to the next in line when an offer lapses or a term ends" with scenarios {
+  with_server(() => {
+    root = log_in("root")
+    set_targets(root, `{"regions":{"north":1}}`)
+    set_policy(root, `{"max_stay_days":10,"rest_days":5,"offer_days":1,"reinvite_days":20}`)
+    (ann, bo) = (register("ann", "north"), register("bo", "north"))
+    expect invite(root) == [id_of(ann)]
+
+    move_clock(day * 2)
+    expect act(ann, "accept").status() == 409
+    expect invite(root) == [id_of(bo)]
+    expect act(bo, "accept").text_at("stays.0.leaves_on") == "2027-03-13"
+
+    // A stay keeps the terms that it began with.
+    set_policy(root, `{"max_stay_days":100,"rest_days":1}`)
+    move_clock(day * 14)
+    expect status_of(bo) == "resting" and invite(root) == []
+    move_clock(day)
+    expect invite(root) == [id_of(bo)]
+  })
+}
+
+test "with a lookahead, a member is replaced before it leaves" with scenarios {
+  with_server(() => {
+    root = log_in("root")
+    set_targets(root, `{"regions":{"north":1}}`)
+    expect root.patch("/policy", `{"max_stay_days":10,"lookahead_days":10}`).status() == 400
+    set_policy(root, `{"max_stay_days":10,"lookahead_days":3}`)
+    (ann, bo) = (register("ann", "north"), register("bo", "north"))
+    expect invite(root) == [id_of(ann)] and act(ann, "accept").status() == 200
+
+    move_clock(day * 6)
+    expect invite(root) == []
+    move_clock(day)
+    expect invite(root) == [id_of(bo)] and status_of(ann) == "member"
+  })
+}
+
+test "two rounds at the same time don't offer one place twice" with scenarios {
+  with_server(() => {
+    root = log_in("root")
+    set_targets(root, `{"regions":{"north":1}}`)
+    for name in ["ann", "bo"] { _ = register(name, "north") }
+    rounds = simulate(only: [], () => tasks.map_index(2, _ => invite(root)))
+    expect rounds.sum(round => round.size) == 1
+  })
+}
+
 fn set_up_customer(name: Str) -> Customer {
   (owner, spare) = (register(name, "north"), log_in(name))
+  root = log_in("root")
+  set_targets(
+    root,
+    `{"regions":{"north":3,"south":1},"sizes":{"1":1,"2":1},"ages":{"35-49":1,"65+":1}}`,
+  )
+  expect invite(root) == [id_of(owner)]
   Customer {
     people: [owner],
-    staff: [log_in("root")],
-    staff_only: ["/roles", "/policy", "/targets"],
+    staff: [root],
+    staff_only: ["/roles", "/policy", "/targets", "/invitations"],
     leavers: [(spare, spare.new_request("POST", "/logout", ""))],
   }
 }

@@ -4,14 +4,18 @@ import ./profile { AgeBand, Region, SizeBand }
 
 // A century is far more than any panel needs.
 pub type Days = Int where 1 <= it <= 36_500
+type Lookahead = Int where 0 <= it <= 36_500
 pub type Households = Int where 0 <= it <= 1_000_000
 
 pub data Policy {
   max_stay_days: Days = 730,
   rest_days: Days = 365,
-  offer_days: Days = 14,     // An offer is open on the day that it's made, and for this many more.
+  offer_days: Days = 14,  // An offer is open on the day that it's made, and for this many more.
   reinvite_days: Days = 30,  // The wait after an offer has been declined or has lapsed.
+  lookahead_days: Lookahead = 0,  // A member is replaced this long before it leaves.
 }
+  // Otherwise new members would never be counted, and the whole pool would be invited.
+  where lookahead_days < max_stay_days, "lookahead_days must be less than max_stay_days"
 
 pub Policy is Json
 

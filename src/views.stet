@@ -1,12 +1,45 @@
 // How a household is shown to itself and to managers.
 import json { Json }
-import time
-import ./household { Household }
+import time { Date }
+import ./calendar { Day, date_of }
+import ./household { Household, Status }
+import ./stay { Ending, Stay }
 
-pub data HouseholdView { id: Text, region: Text, size: Int, birth_year: time.Year }
+pub data StayView { joined_on: Date, leaves_on: Date, ending: Ending, rested_on: Date }
+
+pub data HouseholdView {
+  id: Text,
+  region: Text,
+  size: Int,
+  birth_year: time.Year,
+  status: Status,
+  answer_by: Date?,
+  stays: List<StayView>,
+}
+
 pub HouseholdView is Json { writes_null = true }
 
-pub fn of_household(id: Str, household: Household) -> HouseholdView {
-  profile = household.profile
-  HouseholdView { id, region: profile.region, size: profile.size, birth_year: profile.birth_year }
+pub fn of_household(id: Str, household: Household, today: Day) -> HouseholdView {
+  HouseholdView {
+    id,
+    region: household.profile.region,
+    size: household.profile.size,
+    birth_year: household.profile.birth_year,
+    status: household.status(today),
+    answer_by: if household.has_offer(today) {
+      household.answer_by.map(day => date_of(day))
+    } else {
+      none
+    },
+    stays: household.stays.map(stay => of_stay(stay)),
+  }
+}
+
+fn of_stay(stay: Stay) -> StayView {
+  StayView {
+    joined_on: date_of(stay.start),
+    leaves_on: date_of(stay.end),
+    ending: stay.ending,
+    rested_on: date_of(stay.rested_on()),
+  }
 }

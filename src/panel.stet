@@ -1,0 +1,62 @@
+// What's done to the panel as a whole.
+import ./calendar { Day }
+import ./gaps { Gaps }
+import ./profile { Traits }
+import ./selection
+import ./state { State }
+
+// Other writers wait for a change, so one round changes at most this many households.
+pub const max_round = 5_000
+
+// The gaps that invitations have to fill. Members count if they'll still be on the panel on
+// `counted_on`, and an unanswered offer counts as a filled place.
+pub data Balance { counted_on: Day, members_only: Gaps, with_offers: Gaps }
+
+pub fn balance(state: State, today: Day) -> Balance {
+  counted_on = today + state.policy.lookahead_days
+  year = calendar.date_of(counted_on).year
+  var members_only = Gaps(state.targets), offers = List<Traits>()
+  for row in state.households.all() {
+    household = row.value()
+    if household.is_member_on(counted_on) { members_only.add(household.profile.traits_in(year)) }
+    if household.has_offer(today) { offers.push(household.profile.traits_in(year)) }
+  }
+
+  var with_offers = copy members_only
+  for traits in offers { with_offers.add(traits) }
+  Balance { counted_on, members_only, with_offers }
+}
+
+data Candidate { id: Text, place_in_line: (Int, Int), traits: Traits }
+
+// Makes offers until nobody who's eligible would reduce the shortfall, or `limit` is reached.
+// Returns the households' ids in the order that they were chosen.
+pub fn invite(edit state: State, today: Day, limit: Size) -> List<Text> {
+  Balance { counted_on, with_offers, .. } = balance(state, today)
+  if with_offers.shortfall() == 0 { return [] }
+
+  year = calendar.date_of(counted_on).year
+  var line = List<Candidate>()
+  for row in state.households.all() {
+    household = row.value()
+    if household.is_eligible(today) {
+      place_in_line = (household.available_on(), household.number)
+      line.push(Candidate {
+        id: row.key(),
+        place_in_line,
+        traits: household.profile.traits_in(year),
+      })
+    }
+  }
+
+  line.sort_by(candidate => candidate.place_in_line)
+  chosen = selection.choose(with_offers, line.map(candidate => copy candidate.traits), limit)
+  ids = chosen.map(at => copy line[at].id)
+  for id in ids {
+    var household = state.households.get(id) else panic("a candidate is a household")
+    household.invite(today, state.policy) catch _ { panic("a candidate is eligible") }
+    state.households.put(id, household)
+  }
+
+  ids
+}
