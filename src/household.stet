@@ -7,7 +7,7 @@ import ./profile { Profile }
 import ./refusals { Refusal }
 import ./stay { Stay }
 
-pub type Status = waiting | invited | member | resting
+pub type Status = waiting | invited | member | paused | resting | withdrawn
 
 // A profile that was replaced on the day `until`.
 data FormerProfile { profile: Profile, until: Day }
@@ -18,7 +18,8 @@ pub type Household {
   former_profiles: List<FormerProfile> = [],  // The oldest is first.
   pub readonly stays: List<Stay> = [],
   pub readonly answer_by: Day? = none,  // The last day of its latest offer, unless it has answered.
-  waits_until: Day,                     // It isn't invited before this, even if it has rested.
+  has_withdrawn: Bool = false,
+  waits_until: Day,  // It isn't invited before this, even if it has rested.
 }
   // No household returns before its rest is over.
   // allow(slow-guard): a household has few stays, since each takes an invitation and a rest.
@@ -40,7 +41,13 @@ pub fn Household.is_member_on(self, day: Day) -> Bool {
     any stay in @stays { stay.start <= day < stay.start + stay.term_days }
   }
 
-  @stays.any(stay => stay.covers(day))
+  @stays.any(stay => stay.covers(day) and not stay.is_paused_on(day))
+}
+
+// The stay that it's serving today, even if it's paused.
+pub fn Household.current_stay(self, today: Day) -> read Stay? {
+  stay = try @stays.last()
+  if stay.covers(today) { stay } else { none }
 }
 
 pub fn Household.has_offer(self, today: Day) -> Bool { @answer_by is some(last) and today <= last }
@@ -53,11 +60,13 @@ pub fn Household.available_on(self) -> Int {
 }
 
 pub fn Household.is_eligible(self, today: Day) -> Bool {
-  @has_rested(today) and @waits_until <= today and not @has_offer(today)
+  not @has_withdrawn and @has_rested(today) and @waits_until <= today and not @has_offer(today)
 }
 
 pub fn Household.status(self, today: Day) -> Status {
+  if @has_withdrawn { return :withdrawn }
   if @is_member_on(today) { return :member }
+  if @current_stay(today) is not none { return :paused }
   if @has_offer(today) { return :invited }
   if @is_eligible(today) { :waiting } else { :resting }
 }
@@ -85,7 +94,8 @@ pub fn Household.invite(edit self, today: Day, policy: Policy) {
   claim succeeds == (old self).is_eligible(today)
   claim @has_same_past(old self, today)
 
-  // An offer never goes to a household that's on the panel or resting.
+  // An offer never goes to a household that has withdrawn, is on the panel or is resting.
+  claim if succeeds { not @has_withdrawn }
   claim if succeeds {
     every stay in @stays { today - stay.end >= stay.rest_days }
   }
@@ -119,6 +129,46 @@ pub fn Household.decline(edit self, today: Day, policy: Policy) {
   if not @has_offer(today) { fail Refusal.no_offer }
   @answer_by = none
   @waits_until = today + policy.reinvite_days
+}
+
+// Without `until`, it's away until it resumes. A pause doesn't lengthen the term.
+pub fn Household.pause(edit self, today: Day, until: Day?) {
+  claim @has_same_past(old self, today)
+
+  stay_end = @current_stay(today)?.term_end() else fail Refusal.not_on_panel
+  if until is some(day) and day <= today { fail Refusal.bad_date }
+  @stays[@stays.size - 1].pause_until(today, until else stay_end)
+}
+
+pub fn Household.resume(edit self, today: Day) {
+  claim @has_same_past(old self, today)
+
+  if @status(today) is not :paused { fail Refusal.not_paused }
+  @stays[@stays.size - 1].pause_until(today, today)
+}
+
+// Leaves the panel and the pool. Nothing can refuse this.
+pub fn Household.withdraw(edit self, today: Day) {
+  // The panel's date never goes back.
+  require @stays.all(stay => stay.start <= today)
+
+  claim @has_same_past(old self, today)
+  claim every day: Day {
+    not @has_offer(day) and not @is_eligible(day) and (day < today or not @is_member_on(day))
+  }
+
+  if @current_stay(today) is not none { @stays[@stays.size - 1].end_on(today, :withdrew) }
+  @answer_by = none
+  @has_withdrawn = true
+}
+
+// Returns to the pool after a withdrawal, at the back of the line. Any rest still has to be served.
+pub fn Household.volunteer(edit self, today: Day) {
+  claim @has_same_past(old self, today)
+
+  if not @has_withdrawn { fail Refusal.not_withdrawn }
+  @has_withdrawn = false
+  @waits_until = max(@waits_until, today)
 }
 
 // Analysts see the same for each day before today.

@@ -57,3 +57,27 @@ test "an offer is answered once" {
   expect accepted.accept(100, short_terms) fails :no_offer
   expect accepted.decline(100, short_terms) fails :no_offer
 }
+
+test "a pause takes days out of the membership, and doesn't lengthen the term" {
+  var household = joined_on(100)
+  expect household.pause(101, 101) fails :bad_date
+  household.pause(101, 103)
+  household.pause(105, none)
+  household.resume(107)
+  expect household.resume(107) fails :not_paused
+  household.pause(109, 200)
+
+  member_days = List.filled_by(20, i => 95 + i).filter(day => household.is_member_on(day))
+  expect member_days == [100, 103, 104, 107, 108]
+  expect household.status(109) == :paused and household.status(110) == :resting
+  expect household.pause(110, none) fails :not_on_panel
+}
+
+test "withdrawing and volunteering again doesn't skip the rest" {
+  var household = joined_on(100)
+  expect household.volunteer(100) fails :not_withdrawn
+  household.withdraw(100)
+  expect not household.is_member_on(100) and household.status(200) == :withdrawn
+  household.volunteer(100)
+  expect not household.is_eligible(104) and household.is_eligible(105)
+}

@@ -18,6 +18,10 @@ pub fn add_routes(edit router: http.Router<Text>) {
   router.write("PUT /household", save_profile)
   router.write("POST /household/accept", accept)
   router.write("POST /household/decline", decline)
+  router.write("POST /household/pause", pause)
+  router.write("POST /household/resume", resume)
+  router.write("POST /household/withdraw", withdraw)
+  router.write("POST /household/volunteer", volunteer)
 }
 
 fn show(caller: SignedIn<Text>) -> HouseholdView {
@@ -62,6 +66,35 @@ fn accept(caller: SignedIn<Text>, request: Request) -> Response {
 fn decline(caller: SignedIn<Text>, request: Request) -> Response {
   database.write(request, caller, (state, tx) => {
     change_own(edit state, tx, (household, today, policy) => household.decline(today, policy))
+  })
+}
+
+// `until` is the first day back.
+data NewPause is Json { until: time.Date? }
+
+fn pause(caller: SignedIn<Text>, request: Request, new: NewPause) -> Response {
+  until = new.until.map(date => date.day_number())
+  database.write(request, caller, (state, tx) => {
+    change_own(edit state, tx, (household, today, _) => household.pause(today, until))
+  })
+}
+
+fn resume(caller: SignedIn<Text>, request: Request) -> Response {
+  database.write(request, caller, (state, tx) => {
+    change_own(edit state, tx, (household, today, _) => household.resume(today))
+  })
+}
+
+fn withdraw(caller: SignedIn<Text>, request: Request) -> Response {
+  database.write(request, caller, (state, tx) => {
+    tx.allow_when_full()  // Anyone may leave at once, even if the store is short of room.
+    change_own(edit state, tx, (household, today, _) => household.withdraw(today))
+  })
+}
+
+fn volunteer(caller: SignedIn<Text>, request: Request) -> Response {
+  database.write(request, caller, (state, tx) => {
+    change_own(edit state, tx, (household, today, _) => household.volunteer(today))
   })
 }
 

@@ -193,14 +193,68 @@ test "two rounds at the same time don't offer one place twice" with scenarios {
   })
 }
 
+test "a household that pauses or withdraws is replaced" with scenarios {
+  with_server(() => {
+    root = log_in("root")
+    set_targets(root, `{"regions":{"north":1}}`)
+    (ann, bo, cy) = (register("ann", "north"), register("bo", "north"), register("cy", "north"))
+    expect invite(root) == [id_of(ann)] and act(ann, "accept").status() == 200
+
+    expect act(ann, "pause", `{"until":"2027-04-01"}`).text_at("resumes_on") == "2027-04-01"
+    expect invite(root) == [id_of(bo)]
+    expect act(bo, "withdraw").text_at("status") == "withdrawn"
+    expect act(bo, "accept").status() == 409
+    expect act(ann, "resume").text_at("status") == "member"
+    expect invite(root) == []
+
+    expect act(ann, "withdraw").text_at("stays.0.ending") == "withdrew"
+    expect act(ann, "volunteer").text_at("status") == "resting"
+    expect invite(root) == [id_of(cy)]
+  })
+}
+
+test "a household that accepts and withdraws at the same time ends up off the panel"
+    with scenarios {
+  with_server(() => {
+    (root, ann) = (log_in("root"), register("ann", "north"))
+    set_targets(root, `{"regions":{"north":1}}`)
+    _ = invite(root)
+    actions = ["accept", "withdraw"]
+    statuses = simulate(only: [], () => tasks.map_index(2, i => act(ann, actions[i]).status()))
+    expect statuses[1] == 200 and status_of(ann) == "withdrawn"
+    if statuses[0] == 200 {
+      expect ann.get("/household").text_at("stays.0.leaves_on") == "2027-03-01"
+    }
+  })
+}
+
+// This is run with a crash, a power loss, a full disk or a failed sync at each step in turn.
+test "whatever fails, a withdrawal that was acknowledged is kept" with scenarios {
+  with_server(() => {
+    (root, ann) = (log_in("root"), register("ann", "north"))
+    set_targets(root, `{"regions":{"north":1}}`)
+    expect invite(root).size == 1 and act(ann, "accept").status() == 200
+
+    reply = simulate(() => act(ann, "withdraw"))
+    if reply.end is :status(200) { expect status_of(ann) == "withdrawn" }
+    expect act(ann, "withdraw").text_at("stays.0.leaves_on") == "2027-03-01"
+  })
+}
+
+// A customer is one member of the panel. On the way, it uses the routes that need a certain state.
 fn set_up_customer(name: Str) -> Customer {
-  (owner, spare) = (register(name, "north"), log_in(name))
-  root = log_in("root")
+  (owner, spare, root) = (register(name, "north"), log_in(name), log_in("root"))
+  set_policy(root, `{"max_stay_days":5,"rest_days":1,"offer_days":1,"reinvite_days":1}`)
   set_targets(
     root,
     `{"regions":{"north":3,"south":1},"sizes":{"1":1,"2":1},"ages":{"35-49":1,"65+":1}}`,
   )
-  expect invite(root) == [id_of(owner)]
+  expect act(owner, "withdraw").status() == 200 and act(owner, "volunteer").status() == 200
+  expect invite(root).has(id_of(owner)) and act(owner, "decline").status() == 200
+  move_clock(day)
+  expect invite(root).has(id_of(owner)) and act(owner, "accept").status() == 200
+  expect act(owner, "pause", `{}`).status() == 200 and act(owner, "resume").status() == 200
+
   Customer {
     people: [owner],
     staff: [root],

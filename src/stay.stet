@@ -5,6 +5,9 @@ import ./policy { Days }
 
 pub type Ending = term_over | retired | withdrew
 
+// The household is away from `from` until the day before `until`.
+data Pause { from: Day, until: Day }
+
 // The household is on the panel from `start` until the day before `end`. The term and the rest are
 // those that were in force when it joined.
 pub type Stay {
@@ -13,6 +16,7 @@ pub type Stay {
   pub readonly ending: Ending = :term_over,
   pub readonly term_days: Days,
   pub readonly rest_days: Days,
+  pauses: List<Pause> = [],
 }
   // No household stays past its maximum term.
   claim @start <= @end and @end - @start <= @term_days
@@ -27,3 +31,36 @@ pub fn Stay.covers(self, day: Day) -> Bool { @start <= day < @end }
 
 // The first day that another stay may begin.
 pub fn Stay.rested_on(self) -> Int { @end + @rest_days }
+
+pub fn Stay.is_paused_on(self, day: Day) -> Bool {
+  @pauses.any(pause => pause.from <= day < pause.until)
+}
+
+// The day that it comes back, if it's paused today and does so before the stay ends.
+pub fn Stay.resumes_on(self, today: Day) -> Day? {
+  pause = try @pauses.first_where(pause => pause.from <= today < pause.until)
+  if pause.until < @end { pause.until } else { none }
+}
+
+// Replaces any pause from today on. With `until` as today, that resumes the stay.
+pub fn Stay.pause_until(edit self, today: Day, until: Day) {
+  claim identical(self, Stay { ..old self, pauses: @pauses })
+  claim every day: Day {
+    @is_paused_on(day) == if day < today { (old self).is_paused_on(day) } else { day < until }
+  }
+
+  @pauses = @pauses
+    .filter(pause => pause.from < today)
+    .map(pause => Pause { from: pause.from, until: min(pause.until, today) })
+  if today < until { @pauses.push(Pause { from: today, until }) }
+}
+
+// The last day that the term allows is the one before this.
+pub fn Stay.term_end(self) -> Int { @start + @term_days }
+
+pub fn Stay.end_on(edit self, day: Day, ending: Ending) {
+  proved require @start <= day <= @term_end()
+
+  @end = day
+  @ending = ending
+}

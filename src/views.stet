@@ -14,6 +14,7 @@ pub data HouseholdView {
   birth_year: time.Year,
   status: Status,
   answer_by: Date?,
+  resumes_on: Date?,
   stays: List<StayView>,
 }
 
@@ -31,6 +32,7 @@ pub fn of_household(id: Str, household: Household, today: Day) -> HouseholdView 
     } else {
       none
     },
+    resumes_on: household.current_stay(today)?.resumes_on(today).map(day => date_of(day)),
     stays: household.stays.map(stay => of_stay(stay)),
   }
 }
