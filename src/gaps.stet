@@ -17,6 +17,9 @@ pub fn Gaps.new(targets: Targets) -> Gaps {
 
 pub fn Gaps.of(self, group: Group) -> Int { @by_group.get(group) else 0 }
 
+// The groups that have a target or a household.
+pub fn Gaps.groups(self) -> List<Group> { @by_group.keys() }
+
 // The total of all the shortages. A surplus in one group doesn't make up for a shortage in another.
 pub fn Gaps.shortfall(self) -> Int {
   claim result == @exact_shortfall()

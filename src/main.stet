@@ -14,6 +14,7 @@ import ./accounts
 import ./household_routes
 import ./manager_routes
 import ./policy_routes
+import ./report_routes
 import ./state { database }
 
 fn add_routes(edit router: http.Router<Text>) {
@@ -21,6 +22,7 @@ fn add_routes(edit router: http.Router<Text>) {
   household_routes.add_routes(edit router)
   manager_routes.add_routes(edit router)
   policy_routes.add_routes(edit router)
+  report_routes.add_routes(edit router)
   router.health("/healthz", () => true)
 }
 

@@ -67,6 +67,26 @@ fn invite(manager: TestClient, round: Str = `{}`) -> List<Text> {
   List.filled_by(reply.int_at("households.size"), i => reply.text_at("households.{i}"))
 }
 
+// The ids in a day's membership, in order. It's read in pages of two.
+fn members_on(analyst: TestClient, date: Str) -> List<Text> {
+  var ids = List<Text>(), cursor = ""
+  loop {
+    page = analyst.get("/membership/{date}?limit=2&cursor={cursor}")
+    for i in 0..page.int_at("members.size") { ids.push(page.text_at("members.{i}.household")) }
+    if page.json_at("next") == "null" { return ids }
+    cursor = page.text_at("next")
+  }
+}
+
+// Registers each of these in the north, and has it join the panel.
+fn fill_panel(manager: TestClient, names: [Str]) -> List<TestClient> {
+  set_targets(manager, "\{\"regions\":\{\"north\":{names.size},\"south\":0}}")
+  clients = names.map(name => register(name, "north"))
+  expect invite(manager).size == names.size
+  for client in clients { expect act(client, "accept").status() == 200 }
+  clients
+}
+
 test "a household registers and edits its profile, which outlasts a crash" with scenarios {
   with_server(() => {
     ann = sign_up("ann")
@@ -242,6 +262,62 @@ test "whatever fails, a withdrawal that was acknowledged is kept" with scenarios
 }
 
 // A customer is one member of the panel. On the way, it uses the routes that need a certain state.
+test "analysts get the membership of any day, as it was on that day" with scenarios {
+  with_server(() => {
+    (root, ada) = (log_in("root"), hire("ada", "analyst"))
+    set_policy(root, `{"max_stay_days":10}`)
+    [ann, bo, cy] = fill_panel(root, ["ann", "bo", "cy"]) else panic("three have joined")
+    move_clock(day)
+    expect act(ann, "pause", `{"until":"2027-03-04"}`).status() == 200
+    expect act(bo, "withdraw").status() == 200 and put_profile(cy, "south").status() == 200
+
+    expect members_on(ada, "2027-03-01") == [id_of(ann), id_of(bo), id_of(cy)].sorted()
+    expect members_on(ada, "2027-03-03") == [id_of(cy)]
+    expect members_on(ada, "2027-03-10") == [id_of(ann), id_of(cy)].sorted()
+    for date in ["0000-01-01", "2027-02-28", "2027-03-11", "9999-12-31"] {
+      expect members_on(ada, date) == []
+    }
+
+    (yesterday, today) = (ada.get("/membership/2027-03-01"), ada.get("/membership/2027-03-02"))
+    expect yesterday.json_at("is_final") == "true" and not yesterday.contains("south")
+    expect today.json_at("is_final") == "false" and today.text_at("members.0.region") == "south"
+    expect ada.get("/membership/2027-02-30").status() == 404
+    expect ann.get("/membership/2027-03-01").status() == 403
+  })
+}
+
+test "setting the clock back doesn't reopen a day" with scenarios {
+  with_server(() => {
+    root = log_in("root")
+    [ann, bo] = fill_panel(root, ["ann", "bo"]) else panic("two have joined")
+    move_clock(day * 2)
+    expect act(ann, "withdraw").status() == 200
+    move_clock(day * -5)
+    expect act(bo, "withdraw").text_at("stays.0.leaves_on") == "2027-03-03"
+    expect members_on(root, "2027-03-02").size == 2
+  })
+}
+
+test "the balance counts each group, and managers see who holds an offer" with scenarios {
+  with_server(() => {
+    (root, ada) = (log_in("root"), hire("ada", "analyst"))
+    _ = fill_panel(root, ["ann"])
+    set_targets(root, `{"regions":{"north":5},"ages":{"65+":2}}`)
+    _ = register("bo", "north", birth_year: 1950)
+    _ = invite(root)
+
+    balance = ada.get("/balance")
+    expect balance.int_at("shortfall") == 4
+    expect balance.json_at("regions.north") == `{"target":5,"members":1,"offers":1,"shortfall":3}`
+    expect balance.json_at("sizes.2") == `{"target":0,"members":1,"offers":1,"shortfall":0}`
+
+    invited = root.get("/households?status=invited")
+    expect invited.int_at("households.size") == 1 and invited.text_at("households.0.name") == "bo"
+    expect root.get("/households").int_at("households.size") == 2
+    expect ada.get("/households").status() == 403
+  })
+}
+
 fn set_up_customer(name: Str) -> Customer {
   (owner, spare, root) = (register(name, "north"), log_in(name), log_in("root"))
   set_policy(root, `{"max_stay_days":5,"rest_days":1,"offer_days":1,"reinvite_days":1}`)
@@ -258,7 +334,9 @@ fn set_up_customer(name: Str) -> Customer {
   Customer {
     people: [owner],
     staff: [root],
-    staff_only: ["/roles", "/policy", "/targets", "/invitations"],
+    staff_only: [
+      "/roles", "/policy", "/targets", "/invitations", "/households", "/membership/*", "/balance",
+    ],
     leavers: [(spare, spare.new_request("POST", "/logout", ""))],
   }
 }

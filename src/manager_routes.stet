@@ -3,10 +3,41 @@ import json { Json }
 import server/http { Request, Response }
 import server/verbs { Verbs }
 import ./access { Manager }
+import ./household { Status }
 import ./panel
 import ./state { database }
+import ./views { HouseholdView, PageSize }
 
-pub fn add_routes(edit router: http.Router<Text>) { router.write("POST /invitations", invite) }
+pub fn add_routes(edit router: http.Router<Text>) {
+  router.read("GET /households", list_households)
+  router.write("POST /invitations", invite)
+}
+
+data Wanted is http.Query { status: Status?, cursor: Text = "", limit: PageSize = 1_000 }
+
+// `name` is that of the household's account.
+data Listed { name: Text, household: HouseholdView }
+data Households { households: List<Listed>, next: Text? }
+Households is Json { writes_null = true }
+
+fn list_households(_: Manager, request: Request, wanted: Wanted) -> Households {
+  now = Clock.now()
+  page = database.read(request, state => {
+    today = state.today(now)
+    state.households.all().page(wanted.cursor, wanted.limit, (id, household) => {
+      if wanted.status is some(status) and household.status(today) != status { return none }
+      some(views.of_household(id, household, today))
+    })
+  })
+
+  accounts = database.members()
+  households = page.items.map(household => {
+    account = accounts.get(household.id) else panic("an account is never removed")
+    Listed { name: account.name, household }
+  })
+
+  Households { households, next: page.next }
+}
 
 type RoundSize = Int where 1 <= it <= panel.max_round
 data Round is Json { limit: RoundSize = panel.max_round }

@@ -5,6 +5,8 @@ import ./calendar { Day, date_of }
 import ./household { Household, Status }
 import ./stay { Ending, Stay }
 
+pub type PageSize = Int where 1 <= it <= 10_000
+
 pub data StayView { joined_on: Date, leaves_on: Date, ending: Ending, rested_on: Date }
 
 pub data HouseholdView {
