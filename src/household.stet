@@ -171,6 +171,28 @@ pub fn Household.volunteer(edit self, today: Day) {
   @waits_until = max(@waits_until, today)
 }
 
+// The first day off the panel of each early retirement, whether it's past or planned.
+pub fn Household.retirement_days(self) -> List<Day> {
+  @stays.filter_map(stay => if stay.ending is :retired { some(stay.end) } else { none })
+}
+
+pub fn Household.plan_retirement(edit self, today: Day, day: Day) {
+  claim @has_same_past(old self, today)
+
+  term_end = @current_stay(today)?.term_end() else fail Refusal.not_on_panel
+  if not (today <= day < term_end) { fail Refusal.bad_date }
+  @stays[@stays.size - 1].end_on(day, :retired)
+}
+
+// A retirement that has taken effect can't be undone.
+pub fn Household.cancel_retirement(edit self, today: Day) {
+  claim @has_same_past(old self, today)
+
+  stay = @current_stay(today) else fail Refusal.no_retirement
+  if stay.ending is not :retired { fail Refusal.no_retirement }
+  @stays[@stays.size - 1].end_on(stay.term_end(), :term_over)
+}
+
 // Analysts see the same for each day before today.
 spec fn Household.has_same_past(self, before: Household, today: Day) -> Bool {
   every day: Day {

@@ -318,9 +318,68 @@ test "the balance counts each group, and managers see who holds an offer" with s
   })
 }
 
+fn retire(manager: TestClient, client: TestClient, date: Str) -> Int {
+  body = json.object().put("leaves_on", date).finish()
+  manager.put("/households/{id_of(client)}/retirement", body).status()
+}
+
+fn cancel_retirement(manager: TestClient, client: TestClient) -> Int {
+  manager.delete("/households/{id_of(client)}/retirement").status()
+}
+
+test "early retirements stop at each month's limit, and withdrawals don't" with scenarios {
+  with_server(() => {
+    root = log_in("root")
+    set_policy(root, `{"monthly_turnover_limit":1,"max_stay_days":100}`)
+    [ann, bo, cy] = fill_panel(root, ["ann", "bo", "cy"]) else panic("three have joined")
+    expect retire(root, ann, "2027-02-28") == 400 and retire(root, ann, "2027-06-09") == 400
+    expect retire(root, ann, "2027-03-20") == 204 and retire(root, ann, "2027-03-31") == 204
+    expect retire(root, bo, "2027-03-01") == 409 and retire(root, bo, "2027-04-01") == 204
+    expect members_on(root, "2027-03-31") == [id_of(bo), id_of(cy)].sorted()
+
+    // Withdrawing before the retirement, or canceling it, gives its place in the month back.
+    expect act(ann, "withdraw").status() == 200 and retire(root, cy, "2027-03-02") == 204
+    expect cancel_retirement(root, bo) == 204 and cancel_retirement(root, bo) == 409
+    expect members_on(root, "2027-06-08") == [id_of(bo)]
+
+    // One that has taken effect goes on counting.
+    move_clock(day)
+    expect cancel_retirement(root, cy) == 409 and act(cy, "withdraw").status() == 200
+    expect retire(root, bo, "2027-03-15") == 409 and act(bo, "withdraw").status() == 200
+  })
+}
+
+test "the turnover limit can't be lowered below this month's retirements" with scenarios {
+  with_server(() => {
+    root = log_in("root")
+    set_policy(root, `{"monthly_turnover_limit":5}`)
+    for client in fill_panel(root, ["ann", "bo"]) {
+      expect retire(root, client, "2027-03-01") == 204
+    }
+
+    move_clock(day)
+    expect root.patch("/policy", `{"monthly_turnover_limit":1}`).status() == 409
+    set_policy(root, `{"monthly_turnover_limit":2}`)
+    move_clock(day * 30)
+    set_policy(log_in("root"), `{"monthly_turnover_limit":0}`)
+  })
+}
+
+test "two retirements at the same time can't share a month's last place" with scenarios {
+  with_server(() => {
+    root = log_in("root")
+    set_policy(root, `{"monthly_turnover_limit":1}`)
+    clients = fill_panel(root, ["ann", "bo"])
+    statuses =
+      simulate(only: [], () => tasks.map_index(2, i => retire(root, clients[i], "2027-03-09")))
+    expect statuses.sorted() == [204, 409]
+  })
+}
+
 fn set_up_customer(name: Str) -> Customer {
   (owner, spare, root) = (register(name, "north"), log_in(name), log_in("root"))
   set_policy(root, `{"max_stay_days":5,"rest_days":1,"offer_days":1,"reinvite_days":1}`)
+  set_policy(root, `{"lookahead_days":1,"monthly_turnover_limit":2}`)
   set_targets(
     root,
     `{"regions":{"north":3,"south":1},"sizes":{"1":1,"2":1},"ages":{"35-49":1,"65+":1}}`,
@@ -335,7 +394,7 @@ fn set_up_customer(name: Str) -> Customer {
     people: [owner],
     staff: [root],
     staff_only: [
-      "/roles", "/policy", "/targets", "/invitations", "/households", "/membership/*", "/balance",
+      "/roles", "/policy", "/targets", "/invitations", "/households/*", "/membership/*", "/balance",
     ],
     leavers: [(spare, spare.new_request("POST", "/logout", ""))],
   }

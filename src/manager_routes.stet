@@ -1,16 +1,20 @@
 // What managers do to the panel.
 import json { Json }
+import time
 import server/http { Request, Response }
 import server/verbs { Verbs }
 import ./access { Manager }
 import ./household { Status }
 import ./panel
 import ./state { database }
+import ./turnover
 import ./views { HouseholdView, PageSize }
 
 pub fn add_routes(edit router: http.Router<Text>) {
   router.read("GET /households", list_households)
   router.write("POST /invitations", invite)
+  router.write("PUT /households/:id/retirement", plan_retirement)
+  router.write("DELETE /households/:id/retirement", cancel_retirement)
 }
 
 data Wanted is http.Query { status: Status?, cursor: Text = "", limit: PageSize = 1_000 }
@@ -47,5 +51,21 @@ fn invite(caller: Manager, request: Request, round: Round) -> Response {
   database.write(request, caller, (state, tx) => {
     households = panel.invite(edit state, state.today(tx.now), round.limit)
     http.json_of(200, Invited { households })
+  })
+}
+
+data Retirement is Json { leaves_on: time.Date }
+
+fn plan_retirement(caller: Manager, request: Request, id: Str, retirement: Retirement) -> Response {
+  database.write(request, caller, (state, tx) => {
+    turnover.plan(edit state, id, state.today(tx.now), retirement.leaves_on.day_number())
+    http.empty(204)
+  })
+}
+
+fn cancel_retirement(caller: Manager, request: Request, id: Str) -> Response {
+  database.write(request, caller, (state, tx) => {
+    turnover.cancel(edit state, id, state.today(tx.now))
+    http.empty(204)
   })
 }

@@ -13,6 +13,7 @@ pub data Policy {
   offer_days: Days = 14,  // An offer is open on the day that it's made, and for this many more.
   reinvite_days: Days = 30,  // The wait after an offer has been declined or has lapsed.
   lookahead_days: Lookahead = 0,  // A member is replaced this long before it leaves.
+  monthly_turnover_limit: Households = 0,  // Early retirements in each calendar month.
 }
   // Otherwise new members would never be counted, and the whole pool would be invited.
   where lookahead_days < max_stay_days, "lookahead_days must be less than max_stay_days"

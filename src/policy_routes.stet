@@ -4,6 +4,7 @@ import server/http { Request, Response, SignedIn }
 import server/verbs { Verbs }
 import ./access { Analyst, Manager }
 import ./policy { Policy, Targets }
+import ./refusals { Refusal }
 import ./state { database }
 
 pub fn add_routes(edit router: http.Router<Text>) {
@@ -19,9 +20,13 @@ pub fn add_routes(edit router: http.Router<Text>) {
 fn show_policy(_: Analyst) -> Policy { database.state().policy }
 
 fn change_policy(caller: Manager, request: Request, patch: http.Patch<Policy>) -> Response {
-  database.write(request, caller, (state, _) => {
+  database.write(request, caller, (state, tx) => {
     // allow(mass-assignment): managers are meant to set every part of the policy.
     state.policy = patch.applied_to(state.policy)
+    if not state.fits_turnover_limit(state.today(tx.now)) {
+      fail Refusal.over_turnover_limit.to_error()
+    }
+
     http.json_of(200, state.policy)
   })
 }

@@ -1,7 +1,15 @@
 // Why the panel turns a request down.
 import error
 
-pub type Refusal = not_eligible | no_offer | not_on_panel | not_paused | not_withdrawn | bad_date
+pub type Refusal =
+  | not_eligible
+  | no_offer
+  | not_on_panel
+  | not_paused
+  | not_withdrawn
+  | bad_date
+  | no_retirement
+  | over_turnover_limit
 
 pub fn Refusal.to_error(self) -> error.Error {
   match self {
@@ -11,5 +19,10 @@ pub fn Refusal.to_error(self) -> error.Error {
     :not_paused => error.conflict("the household isn't paused", code: "not_paused")
     :not_withdrawn => error.conflict("the household hasn't withdrawn", code: "not_withdrawn")
     :bad_date => error.bad_request("that date is too early or too late", code: "bad_date")
+    :no_retirement => error.conflict("no retirement is still to come", code: "no_retirement")
+    :over_turnover_limit => error.conflict(
+      "a month would have more early retirements than the limit",
+      code: "over_turnover_limit",
+    )
   }
 }

@@ -1,13 +1,23 @@
 // The stored data, and the rules that every change to it has to pass.
+import time { YearMonth }
 import server/saved_state { Tx }
 import server/store
 import ./calendar { Day }
 import ./household { Household }
 import ./policy { Policy, Targets }
 
+// A rest lasts at least a day, so no household is retired twice on the same one.
+pub data HouseholdIndexes { retires_on: store.Index<Day> }
+
+pub HouseholdIndexes is store.Indexes<Text, Household> {
+  fn add_keys(edit self, _id: Text, household: Household) {
+    for day in household.retirement_days() { @retires_on.add(day) }
+  }
+}
+
 pub type State {
   // A household's key is the id of its account.
-  pub households: store.Table<Text, Household> = store.Table(),
+  pub households: store.Table<Text, Household, store.InMemory, HouseholdIndexes> = store.Table(),
   pub policy: Policy = Policy {},
   pub targets: Targets = Targets {},
   last_change_on: Day = 0,
@@ -20,6 +30,25 @@ pub const database = saved_state.Database<State>.new()
 // The panel's date. It doesn't go back if the clock does, since that would reopen a finished day.
 pub fn State.today(self, now: Moment) -> Day { max(calendar.day_of(now), @last_change_on) }
 
+// The early retirements in that month, whether they're past or planned.
+pub fn State.retirements_in(self, month: YearMonth) -> Int {
+  (first, last) = (month.first_day().day_number(), month.last_day().day_number())
+  @households.all_by(it => it.retires_on).from(first).through(last).count()
+}
+
+// Whether this month and every later one are within the turnover limit.
+pub fn State.fits_turnover_limit(self, today: Day) -> Bool {
+  this_month = calendar.month_of(today)
+  var months = Set<YearMonth>()
+  for row in @households.all_by(it => it.retires_on).from(this_month.first_day().day_number()) {
+    for day in row.value().retirement_days() { months.add(calendar.month_of(day)) }
+  }
+
+  months.all(
+    month => month < this_month or @retirements_in(month) <= @policy.monthly_turnover_limit
+  )
+}
+
 pub State is saved_state.Stored {
   keeps_members = true
 
@@ -29,9 +58,23 @@ pub State is saved_state.Stored {
 
   fn rules(before: State, after: State, edit tx: Tx) {
     // A new table won't compile until it's listed here.
-    State { households, policy: _, targets: _, last_change_on: _ } = after
+    State { households, policy, targets: _, last_change_on: _ } = after
 
     none_removed = households.all_changes(before.households, (_, _, row) => row is not none)
     tx.guard_rule("a household's history is never removed", none_removed)
+
+    limit = policy.monthly_turnover_limit
+    within_limit = households.all_changes(before.households, (_, old_row, new_row) => {
+      known = old_row?.retirement_days() else []
+      (new_row?.retirement_days() else []).all(day => {
+        known.has(day) or after.retirements_in(calendar.month_of(day)) <= limit
+      })
+    })
+
+    tx.guard_rule("no retirement takes a month past the turnover limit", within_limit)
+
+    limit_covers_plans = limit >= before.policy.monthly_turnover_limit
+      or after.fits_turnover_limit(before.today(tx.now))
+    tx.guard_rule("the turnover limit isn't lowered below what's planned", limit_covers_plans)
   }
 }
