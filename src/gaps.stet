@@ -50,3 +50,19 @@ pub fn Gaps.add(edit self, traits: Traits) {
   @by_group.get_or_insert(:size(traits.size), 0) -= 1
   @by_group.get_or_insert(:age(traits.age), 0) -= 1
 }
+
+// Whether each of such a household's groups has more than its target.
+pub fn Gaps.can_spare(self, traits: Traits) -> Bool {
+  @of(:region(traits.region)) < 0 and @of(:size(traits.size)) < 0 and @of(:age(traits.age)) < 0
+}
+
+pub fn Gaps.remove(edit self, traits: Traits) {
+  claim if (old self).can_spare(traits) { @exact_shortfall() == (old self).exact_shortfall() }
+  claim every group: Group {
+    @of(group) == (old self).of(group) + (if traits.is_in(group) { 1 } else { 0 })
+  }
+
+  @by_group.get_or_insert(:region(traits.region), 0) += 1
+  @by_group.get_or_insert(:size(traits.size), 0) += 1
+  @by_group.get_or_insert(:age(traits.age), 0) += 1
+}

@@ -61,10 +61,14 @@ fn act(client: TestClient, action: Str, body: Str = "") -> Reply {
   client.post("/household/{action}", body)
 }
 
-// Runs a round of invitations, and returns the ids of those who were chosen.
-fn invite(manager: TestClient, round: Str = `{}`) -> List<Text> {
-  reply = manager.post("/invitations", round)
+// Runs a round of invitations or retirements, and returns the ids of those who were chosen.
+fn run_round(manager: TestClient, path: Str, round: Str = `{}`) -> List<Text> {
+  reply = manager.post(path, round)
   List.filled_by(reply.int_at("households.size"), i => reply.text_at("households.{i}"))
+}
+
+fn invite(manager: TestClient, round: Str = `{}`) -> List<Text> {
+  run_round(manager, "/invitations", round)
 }
 
 // The ids in a day's membership, in order. It's read in pages of two.
@@ -376,6 +380,26 @@ test "two retirements at the same time can't share a month's last place" with sc
   })
 }
 
+test "a surplus is retired by seniority, within the limit, and never into a shortage"
+    with scenarios {
+  with_server(() => {
+    root = log_in("root")
+    [ann, bo, cy, di] = fill_panel(root, ["ann", "bo", "cy", "di"]) else panic("four have joined")
+    expect put_profile(ann, "north", size: 1).status() == 200
+    set_targets(root, `{"regions":{"north":2},"sizes":{"1":1}}`)
+    expect run_round(root, "/retirements") == []
+
+    set_policy(root, `{"monthly_turnover_limit":1}`)
+    expect run_round(root, "/retirements") == [id_of(bo)] and run_round(root, "/retirements") == []
+
+    // Di is already due to go, so Cy is needed.
+    set_policy(root, `{"monthly_turnover_limit":9}`)
+    expect retire(root, di, "2027-04-01") == 204 and run_round(root, "/retirements") == []
+    expect cancel_retirement(root, di) == 204 and run_round(root, "/retirements") == [id_of(cy)]
+    expect members_on(root, "2027-03-01") == [id_of(ann), id_of(di)].sorted()
+  })
+}
+
 fn set_up_customer(name: Str) -> Customer {
   (owner, spare, root) = (register(name, "north"), log_in(name), log_in("root"))
   set_policy(root, `{"max_stay_days":5,"rest_days":1,"offer_days":1,"reinvite_days":1}`)
@@ -394,7 +418,8 @@ fn set_up_customer(name: Str) -> Customer {
     people: [owner],
     staff: [root],
     staff_only: [
-      "/roles", "/policy", "/targets", "/invitations", "/households/*", "/membership/*", "/balance",
+      "/roles", "/policy", "/targets", "/invitations", "/retirements", "/households/*",
+      "/membership/*", "/balance",
     ],
     leavers: [(spare, spare.new_request("POST", "/logout", ""))],
   }

@@ -13,6 +13,7 @@ import ./views { HouseholdView, PageSize }
 pub fn add_routes(edit router: http.Router<Text>) {
   router.read("GET /households", list_households)
   router.write("POST /invitations", invite)
+  router.write("POST /retirements", retire_surplus)
   router.write("PUT /households/:id/retirement", plan_retirement)
   router.write("DELETE /households/:id/retirement", cancel_retirement)
 }
@@ -45,12 +46,19 @@ fn list_households(_: Manager, request: Request, wanted: Wanted) -> Households {
 
 type RoundSize = Int where 1 <= it <= panel.max_round
 data Round is Json { limit: RoundSize = panel.max_round }
-data Invited is Json { households: List<Text> }
+data Chosen is Json { households: List<Text> }
 
 fn invite(caller: Manager, request: Request, round: Round) -> Response {
   database.write(request, caller, (state, tx) => {
     households = panel.invite(edit state, state.today(tx.now), round.limit)
-    http.json_of(200, Invited { households })
+    http.json_of(200, Chosen { households })
+  })
+}
+
+fn retire_surplus(caller: Manager, request: Request, round: Round) -> Response {
+  database.write(request, caller, (state, tx) => {
+    households = turnover.retire_surplus(edit state, state.today(tx.now), round.limit)
+    http.json_of(200, Chosen { households })
   })
 }
 

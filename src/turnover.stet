@@ -2,6 +2,8 @@
 import error
 import time { YearMonth }
 import ./calendar { Day }
+import ./gaps { Gaps }
+import ./profile { Traits }
 import ./refusals { Refusal }
 import ./state { State }
 
@@ -18,6 +20,49 @@ pub fn cancel(edit state: State, id: Str, today: Day) {
   var household = error.found(state.households.get(id))
   household.cancel_retirement(today) catch refusal { fail refusal.to_error() }
   state.households.put(id, household)
+}
+
+// A member's groups may differ by the day that's looked ahead to, since a new year may begin.
+data Member { id: Text, seniority: (Day, Int), traits: Traits, later_traits: Traits }
+
+// Retires, from today, the longest-serving members whom none of their groups needs. Returns their
+// ids. Offers aren't counted, since they may be declined, and nor are members who are about to go.
+pub fn retire_surplus(edit state: State, today: Day, limit: Size) -> List<Text> {
+  later = today + state.policy.lookahead_days
+  (year, later_year) = (calendar.date_of(today).year, calendar.date_of(later).year)
+  var gaps = Gaps(state.targets), later_gaps = Gaps(state.targets), members = List<Member>()
+  for row in state.households.all() {
+    household = row.value()
+    stay = household.current_stay(today) else continue
+    is_staying = stay.ending is :term_over and household.is_member_on(later)
+    if not (is_staying and household.is_member_on(today)) { continue }
+
+    member = Member {
+      id: row.key(),
+      seniority: (stay.start, household.number),
+      traits: household.profile.traits_in(year),
+      later_traits: household.profile.traits_in(later_year),
+    }
+
+    gaps.add(member.traits)
+    later_gaps.add(member.later_traits)
+    members.push(member)
+  }
+
+  members.sort_by(member => member.seniority)
+  room = min(limit, room_in(state, calendar.month_of(today)))
+  var retired = List<Text>()
+  for member in members {
+    if retired.size >= room { break }
+    if gaps.can_spare(member.traits) and later_gaps.can_spare(member.later_traits) {
+      gaps.remove(member.traits)
+      later_gaps.remove(member.later_traits)
+      plan(edit state, member.id, today, today)
+      retired.push(member.id)
+    }
+  }
+
+  retired
 }
 
 fn room_in(state: State, month: YearMonth) -> Int {
