@@ -400,6 +400,29 @@ test "a surplus is retired by seniority, within the limit, and never into a shor
   })
 }
 
+test "the forecast has each month's departures, and the shortfall that they leave" with scenarios {
+  with_server(() => {
+    (root, ada) = (log_in("root"), hire("ada", "analyst"))
+    set_policy(root, `{"max_stay_days":61,"monthly_turnover_limit":1}`)
+    [ann, bo, cy] = fill_panel(root, ["ann", "bo", "cy"]) else panic("three have joined")
+    expect retire(root, ann, "2027-03-31") == 204
+    expect act(bo, "pause", `{"until":"2027-04-02"}`).status() == 200
+
+    months = ada.get("/forecast?months=3")
+    expect List.filled_by(months.int_at("months.size"), i => months.json_at("months.{i}")) == [
+      `{"month":"2027-03","terms_ending":0,"early_retirements":1,"members":1,"shortfall":2}`,
+      `{"month":"2027-04","terms_ending":0,"early_retirements":0,"members":2,"shortfall":1}`,
+      `{"month":"2027-05","terms_ending":2,"early_retirements":0,"members":0,"shortfall":3}`,
+    ]
+
+    expect act(cy, "withdraw").status() == 200
+    expect ada.get("/departures").int_at("departures.size") == 2
+    soon = ada.get("/departures?through=2027-03-31")
+    expect soon.int_at("departures.size") == 1 and soon.text_at("departures.0.ending") == "retired"
+    expect soon.text_at("departures.0.member.household") == id_of(ann)
+  })
+}
+
 fn set_up_customer(name: Str) -> Customer {
   (owner, spare, root) = (register(name, "north"), log_in(name), log_in("root"))
   set_policy(root, `{"max_stay_days":5,"rest_days":1,"offer_days":1,"reinvite_days":1}`)

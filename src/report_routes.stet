@@ -4,20 +4,30 @@ import time { Date }
 import server/http { Request }
 import server/verbs { Verbs }
 import ./access { Analyst }
-import ./calendar { date_of }
+import ./calendar { Day, date_of }
+import ./forecast
 import ./gaps { Gaps }
+import ./household { Household }
 import ./panel
-import ./profile { AgeBand, Group, SizeBand }
+import ./profile { AgeBand, SizeBand, Traits }
 import ./state { database }
+import ./stay { Ending }
 import ./views { PageSize }
 
 pub fn add_routes(edit router: http.Router<Text>) {
   router.read("GET /membership/:date", membership)
   router.read("GET /balance", balance)
+  router.read("GET /forecast", show_forecast)
+  router.read("GET /departures", departures)
 }
 
 data Page is http.Query { cursor: Text = "", limit: PageSize = 1_000 }
 data Member { household: Text, region: Text, size: SizeBand, age: AgeBand }
+
+fn member_on(day: Day, id: Str, household: Household) -> Member {
+  Traits { region, size, age } = household.profile_on(day).traits_in(date_of(day).year)
+  Member { household: id, region, size, age }
+}
 
 // A day is final once it has ended. A later day's membership is a forecast.
 data Membership { date: Date, is_final: Bool, members: List<Member>, next: Text? }
@@ -27,9 +37,7 @@ fn membership(_: Analyst, request: Request, date: Date, wanted: Page) -> Members
   (now, day) = (Clock.now(), date.day_number())
   database.read(request, state => {
     page = state.households.all().page(wanted.cursor, wanted.limit, (id, household) => {
-      if not household.is_member_on(day) { return none }
-      traits = household.profile_on(day).traits_in(date.year)
-      some(Member { household: id, region: traits.region, size: traits.size, age: traits.age })
+      if household.is_member_on(day) { some(member_on(day, id, household)) } else { none }
     })
 
     Membership { date, is_final: day < state.today(now), members: page.items, next: page.next }
@@ -69,5 +77,37 @@ fn balance(_: Analyst, request: Request) -> Balance {
     }
 
     report
+  })
+}
+
+type MonthCount = Int where 1 <= it <= 60
+data Horizon is http.Query { months: MonthCount = 12 }
+data Forecast is Json { months: List<forecast.Month> }
+
+fn show_forecast(_: Analyst, request: Request, horizon: Horizon) -> Forecast {
+  now = Clock.now()
+  database.read(request, state => {
+    Forecast { months: forecast.by_month(state, state.today(now), horizon.months) }
+  })
+}
+
+data Deadline is http.Query { through: Date? }
+data Departure { member: Member, leaves_on: Date, ending: Ending }
+data Departures { departures: List<Departure>, next: Text? }
+Departures is Json { writes_null = true }
+
+// Those who are serving a stay today, and when each will leave.
+fn departures(_: Analyst, request: Request, deadline: Deadline, wanted: Page) -> Departures {
+  now = Clock.now()
+  database.read(request, state => {
+    today = state.today(now)
+    page = state.households.all().page(wanted.cursor, wanted.limit, (id, household) => {
+      stay = try household.current_stay(today)
+      leaves_on = date_of(stay.end)
+      if deadline.through is some(last) and leaves_on > last { return none }
+      some(Departure { member: member_on(today, id, household), leaves_on, ending: stay.ending })
+    })
+
+    Departures { departures: page.items, next: page.next }
   })
 }
