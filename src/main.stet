@@ -7,12 +7,14 @@ import system
 import server/auth
 import server/config
 import server/http
+import server/jobs
 import server/members
 import server/saved_state
 import ./access { Role }
 import ./accounts
 import ./household_routes
 import ./manager_routes
+import ./panel
 import ./policy_routes
 import ./report_routes
 import ./state { database }
@@ -24,6 +26,7 @@ fn add_routes(edit router: http.Router<Text>) {
   policy_routes.add_routes(edit router)
   report_routes.add_routes(edit router)
   router.health("/healthz", () => true)
+  router.background(() => jobs.every(database, "invite", 1h, panel.hourly_round))
 }
 
 fn sign_in(request: http.SignInRequest) -> auth.SignIn<Text> {

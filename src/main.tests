@@ -4,12 +4,16 @@ import json
 import tasks
 import server/access_test { Customer }
 import server/request_search
-import server/scenarios { Reply, TestClient, anonymous, as_user, day, kill, move_clock, start }
+import server/scenarios {
+  Reply, TestClient, anonymous, as_user, becomes_true, day, kill, move_clock, start, wait,
+}
 
-// The server has three regions, and wants nobody yet.
+// The server has three regions, wants nobody yet, and only invites when a test asks it to.
 fn with_server(scene: fn()) {
   scenarios.run(main, settings: ["ADMIN_NAME=root", "ADMIN_PASSWORD=root password"], () => {
-    set_targets(log_in("root"), `{"regions":{"north":0,"south":0,"east":0}}`)
+    root = log_in("root")
+    set_policy(root, `{"invites_hourly":false}`)
+    set_targets(root, `{"regions":{"north":0,"south":0,"east":0}}`)
     scene()
   })
 }
@@ -423,6 +427,25 @@ test "the forecast has each month's departures, and the shortfall that they leav
   })
 }
 
+test "the panel rotates by itself, even across a restart" with scenarios {
+  with_server(() => {
+    root = log_in("root")
+    set_targets(root, `{"regions":{"north":1}}`)
+    (ann, bo) = (register("ann", "north"), register("bo", "north"))
+    wait(1h, jumps: 10)
+    expect status_of(ann) == "waiting"
+
+    set_policy(root, `{"invites_hourly":true,"max_stay_days":2}`)
+    wait(1h, jumps: 10)
+    expect act(ann, "accept").status() == 200 and status_of(bo) == "waiting"
+
+    kill()
+    move_clock(day * 2)
+    start([])
+    expect becomes_true(10s, () => status_of(bo) == "invited") and status_of(ann) == "resting"
+  })
+}
+
 fn set_up_customer(name: Str) -> Customer {
   (owner, spare, root) = (register(name, "north"), log_in(name), log_in("root"))
   set_policy(root, `{"max_stay_days":5,"rest_days":1,"offer_days":1,"reinvite_days":1}`)
@@ -442,7 +465,7 @@ fn set_up_customer(name: Str) -> Customer {
     staff: [root],
     staff_only: [
       "/roles", "/policy", "/targets", "/invitations", "/retirements", "/households/*",
-      "/membership/*", "/balance",
+      "/membership/*", "/balance", "/forecast", "/departures",
     ],
     leavers: [(spare, spare.new_request("POST", "/logout", ""))],
   }

@@ -1,4 +1,5 @@
 // What's done to the panel as a whole.
+import server/saved_state { Tx }
 import ./calendar { Day }
 import ./gaps { Gaps }
 import ./profile { Traits }
@@ -59,4 +60,8 @@ pub fn invite(edit state: State, today: Day, limit: Size) -> List<Text> {
   }
 
   ids
+}
+
+pub fn hourly_round(edit state: State, edit tx: Tx) {
+  if state.policy.invites_hourly { _ = invite(edit state, state.today(tx.now), max_round) }
 }

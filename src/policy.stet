@@ -14,6 +14,7 @@ pub data Policy {
   reinvite_days: Days = 30,  // The wait after an offer has been declined or has lapsed.
   lookahead_days: Lookahead = 0,  // A member is replaced this long before it leaves.
   monthly_turnover_limit: Households = 0,  // Early retirements in each calendar month.
+  invites_hourly: Bool = true,  // If not, a round only runs when a manager asks for one.
 }
   // Otherwise new members would never be counted, and the whole pool would be invited.
   where lookahead_days < max_stay_days, "lookahead_days must be less than max_stay_days"

@@ -51,6 +51,7 @@ pub fn State.fits_turnover_limit(self, today: Day) -> Bool {
 
 pub State is saved_state.Stored {
   keeps_members = true
+  keeps_jobs = true
 
   fn add_to_change(before: State, edit after: State, edit tx: Tx) {
     after.last_change_on = before.today(tx.now)
