@@ -25,6 +25,8 @@ pub type State {
 
 pub State is store.Tables
 
+pub fn State.new() -> State { State {} }
+
 pub const database = saved_state.Database<State>.new()
 
 // The panel's date. It doesn't go back if the clock does, since that would reopen a finished day.
