@@ -7,6 +7,9 @@ import server/verbs { Verbs }
 import ./access { Manager, Role }
 import ./state { database }
 
+// A round reads every household while other writers wait, so their number has a limit.
+pub const max_accounts = 200_000
+
 pub fn add_routes(edit router: http.Router<Text>) {
   router.write("POST /logout", log_out)
   router.write("PUT /roles", set_role)

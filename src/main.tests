@@ -343,6 +343,7 @@ test "early retirements stop at each month's limit, and withdrawals don't" with 
     expect retire(root, ann, "2027-02-28") == 400 and retire(root, ann, "2027-06-09") == 400
     expect retire(root, ann, "2027-03-20") == 204 and retire(root, ann, "2027-03-31") == 204
     expect retire(root, bo, "2027-03-01") == 409 and retire(root, bo, "2027-04-01") == 204
+    expect retire(root, cy, "2027-04-30") == 409
     expect members_on(root, "2027-03-31") == [id_of(bo), id_of(cy)].sorted()
 
     // Withdrawing before the retirement, or canceling it, gives its place in the month back.

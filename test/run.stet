@@ -1,14 +1,51 @@
-// Checks the built server on real sockets and files. It runs in an empty folder, with the
-// program's path in PROGRAM, a free port in PORT, and its address in URL.
+// Runs the built server at its largest size, on real sockets and files, and logs how long each
+// route takes. It starts in an empty folder, with the program's path in PROGRAM, a free port in
+// PORT, and its address in URL.
 import exec
 import json { Json }
 import settings
 import unix
 import web
+import server/members
+import server/rules
+import server/saved_state
+import /src/accounts { max_accounts }
+import /src/household { Household }
+import /src/panel { max_round }
+import /src/policy { Policy }
+import /src/profile { Profile }
+import /src/state { database }
 
-data Login is Json { name: Text, password: Text }
-data Joined is Json { token: Text }
-data Profile is Json { region: Text, size: Int, birth_year: Int }
+const region_count = 1_000
+const batch_size = 2_000
+
+// Signing up so many would take hours, so they're written straight to the store. Each has served
+// two stays, and every other one is now serving a third.
+fn add_households() {
+  with saved_state.Store = database.open() {
+    for first in 0..max_accounts by batch_size {
+      database.change(rules.no_caller(), (state, tx) => {
+        today = state.today(tx.now)
+        for n in first..first + batch_size {
+          account = members.add_account(edit tx, "home{n}", members.no_password(), database)
+          profile = Profile {
+            region: "r{n / 2 % region_count}",
+            size: 1 + n % 7,
+            birth_year: 1930 + n % 71,
+          }
+
+          var household = Household(today - 4_000, n, profile)
+          for days_ago in [4_000, 2_000, n % 700].first_items(3 - n % 2) {
+            household.invite(today - days_ago, Policy {})
+            household.accept(today - days_ago, Policy {})
+          }
+
+          state.households.insert(account.id, household)
+        }
+      })
+    }
+  }
+}
 
 // Starts the server, and waits until it says that it's ready.
 fn start() -> exec.Child {
@@ -30,20 +67,80 @@ fn start() -> exec.Child {
   server
 }
 
+fn call(api: web.Client, method: Literal, path: Url, body: Str = "") -> json.Doc {
+  began = Clock.monotonic()
+  request = web.Request { method, body: if body == "" { :empty } else { :json(body) } }
+  reply = api.request(path, request)
+  Console.print("{method} {Str(path)}: {Clock.monotonic() - began}")
+  json.parse(reply.body)
+}
+
+// A page of large items may hold fewer than its limit, so this follows the cursors to the end.
+fn count_all(api: web.Client, list: Literal, page_at: fn(Str) -> Url) -> Int {
+  var total = 0, cursor = ""
+  loop {
+    page = call(api, "GET", page_at(cursor))
+    total += page.at(list).items().count()
+    cursor = page.at("next").opt_text() else return total
+  }
+}
+
+fn expect_count(what: Literal, found: Int, wanted: Int) {
+  if found != wanted { panic("{what}: found {found}, wanted {wanted}") }
+}
+
+fn set_region_targets(api: web.Client, each: Int) {
+  regions = Map.of_pairs(List.filled_by(region_count, i => ("r{i}", each)))
+  _ = call(api, "PUT", "/targets", "\{\"regions\":{json.encode(regions)}}")
+}
+
+data Login is Json { name: Text, password: Text }
+data LoggedIn is Json { token: Text }
+
 fn main() {
+  add_households()
   url = settings.url("URL") else panic("URL isn't set")
   var api = web.Client { site: web.site(url) }, server = start()
   login = Login { name: "root", password: "a long password" }
-  token = api.post_json<Joined>("/login", json.encode(login)).token
-  api.auth = web.bearer_from_secret(copy token, url)
-  _ = api.request("/targets", web.Request { method: "PUT", body: :json(`{"regions":{"north":1}}`) })
-  profile = Profile { region: "north", size: 2, birth_year: 1980 }
-  _ = api.request("/household", web.Request { method: "PUT", body: :json(json.encode(profile)) })
+  api.auth =
+    web.bearer_from_secret(api.post_json<LoggedIn>("/login", json.encode(login)).token, url)
+  _ = call(api, "PATCH", "/policy", `{"invites_hourly":false,"monthly_turnover_limit":1000000}`)
 
-  // The household is really on the disk.
+  // Each region has 100 members, and 100 households that are waiting.
+  set_region_targets(api, 110)
+  expect_count(
+    "invited",
+    call(api, "POST", "/invitations", "\{}").at("households").items().count(),
+    max_round,
+  )
+  balance = call(api, "GET", "/balance")
+  expect_count("shortfall", balance.at("shortfall").int(), 10 * region_count - max_round)
+
+  today = balance.at("counted_on").text()
+  members_today = count_all(api, "members", at => "/membership/{today}?limit=10000&cursor={at}")
+  expect_count("members", members_today, max_accounts / 2)
+  expect_count("members in 1900", count_all(api, "members", _ => "/membership/1900-01-01"), 0)
+  departures = count_all(api, "departures", at => "/departures?limit=10000&cursor={at}")
+  expect_count("departures", departures, max_accounts / 2)
+  listed = count_all(api, "households", at => "/households?status=invited&limit=10000&cursor={at}")
+  expect_count("listed", listed, max_round)
+  expect_count("months", call(api, "GET", "/forecast?months=60").at("months").items().count(), 60)
+
+  set_region_targets(api, 90)
+  expect_count(
+    "retired",
+    call(api, "POST", "/retirements", "\{}").at("households").items().count(),
+    max_round,
+  )
+  _ = call(api, "PATCH", "/policy", `{"monthly_turnover_limit":5000}`)
+
+  // It's all really on the disk.
+  saved = call(api, "GET", "/balance").root().json()
   _ = exec.stop(server, :kill, 0s)
   server = start()
-  if api.get_json<Profile>("/household") != profile { panic("the household is lost") }
+  if call(api, "GET", "/balance").at("regions").json() != json.parse(saved).at("regions").json() {
+    panic("a change was lost")
+  }
 
   // On Windows, :term is a kill.
   stopped = exec.stop(server, :term, 10s)
