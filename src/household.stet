@@ -2,7 +2,7 @@
 // date, and leaves the days before that as they were.
 import server/store
 import ./calendar { Day }
-import ./policy { Policy }
+import ./policy { Days, Policy }
 import ./profile { Profile }
 import ./refusals { Refusal }
 import ./stay { Stay }
@@ -38,7 +38,7 @@ pub fn Household.new(today: Day, number: Int, take profile: Profile) -> Househol
 // Whether it's in the valid membership of that day.
 pub fn Household.is_member_on(self, day: Day) -> Bool {
   claim if result {
-    any stay in @stays { stay.start <= day < stay.start + stay.term_days }
+    any stay in @stays { stay.start <= day < stay.end <= stay.start + stay.term_days }
   }
 
   @stays.any(stay => stay.covers(day) and not stay.is_paused_on(day))
@@ -48,6 +48,15 @@ pub fn Household.is_member_on(self, day: Day) -> Bool {
 pub fn Household.current_stay(self, today: Day) -> read Stay? {
   stay = try @stays.last()
   if stay.covers(today) { stay } else { none }
+}
+
+// Whether it has each of the stays that it had `earlier`, with the same start, term and rest.
+pub fn Household.has_stays_of(self, earlier: Household) -> Bool {
+  terms(@stays.first_items(earlier.stays.size)) == terms(earlier.stays)
+}
+
+fn terms(stays: [Stay]) -> List<(Day, Days, Days)> {
+  stays.map(stay => (stay.start, stay.term_days, stay.rest_days))
 }
 
 pub fn Household.has_offer(self, today: Day) -> Bool { @answer_by is some(last) and today <= last }

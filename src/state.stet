@@ -63,8 +63,19 @@ pub State is saved_state.Stored {
     // A new table won't compile until it's listed here.
     State { households, policy, targets: _, last_change_on: _ } = after
 
-    none_removed = households.all_changes(before.households, (_, _, row) => row is not none)
-    tx.guard_rule("a household's history is never removed", none_removed)
+    // A stay that was dropped, or given other terms, would take its rest with it.
+    keeps_stays = households.all_changes(before.households, (_, old_row, new_row) => {
+      old_row is not some(earlier) or (new_row is some(row) and row.has_stays_of(earlier))
+    })
+
+    tx.guard_rule("a household keeps its stays, and their terms", keeps_stays)
+
+    speaks_for_itself = households.all_changes(before.households, (id, old_row, new_row) => {
+      id == tx.user_id
+        or (old_row?.profile == new_row?.profile and old_row?.stays.size == new_row?.stays.size)
+    })
+
+    tx.guard_rule("only a household sets its profile or joins the panel", speaks_for_itself)
 
     limit = policy.monthly_turnover_limit
     within_limit = households.all_changes(before.households, (_, old_row, new_row) => {

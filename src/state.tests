@@ -3,16 +3,19 @@
 import ./profile { Profile }
 import ./refusals { Refusal }
 
+const a_couple = Profile { region: "north", size: 2, birth_year: 1940 }
+
+fn member(number: Int, policy: Policy) -> Household {
+  var household = Household(0, number, a_couple)
+  household.invite(0, policy)
+  household.accept(0, policy)
+  household
+}
+
 // Ann and Bo have joined on 1970-01-01, which is today. The month's one early retirement is Bo's.
 fn small_panel() -> State {
   var state = State { policy: Policy { monthly_turnover_limit: 1 } }
-  for number, id in ["ann", "bo"] {
-    var household = Household(0, number, Profile { region: "north", size: 2, birth_year: 1940 })
-    household.invite(0, state.policy)
-    household.accept(0, state.policy)
-    state.households.insert(id, household)
-  }
-
+  for number, id in ["ann", "bo"] { state.households.insert(id, member(number, state.policy)) }
   retire(edit state, "bo", 10)
   state
 }
@@ -21,6 +24,7 @@ fn retire(edit state: State, id: Str, day: Day) {
   _ = state.households.update(id, household => household.plan_retirement(0, day))
 }
 
+// Returns whether the rules let Ann make this edit.
 fn is_allowed(make_edit: fn(edit State) fails Refusal) -> Bool {
   before = small_panel()
   var after = copy before, tx = saved_state.fake_tx("ann", Moment.epoch())
@@ -29,9 +33,29 @@ fn is_allowed(make_edit: fn(edit State) fails Refusal) -> Bool {
   tx.broken_rule is none
 }
 
-test "a household's history is never removed" {
+test "a household keeps its stays, and their terms" {
   expect is_allowed(_ => {})
   expect not is_allowed(state => state.households.remove("ann"))
+  expect not is_allowed(state => state.households.put("ann", Household(0, 0, a_couple)))
+  expect not is_allowed(state => state.households.put("ann", member(0, Policy { rest_days: 1 })))
+}
+
+test "only a household sets its profile or joins the panel" {
+  single = Profile { ..a_couple, size: 1 }
+  expect is_allowed(state => {
+    _ = state.households.update("ann", it => it.set_profile(0, single))
+  })
+
+  expect not is_allowed(state => {
+    _ = state.households.update("bo", it => it.set_profile(0, single))
+  })
+
+  expect not is_allowed(state => {
+    _ = state.households.update("bo", household => {
+      household.invite(999, Policy {})
+      household.accept(999, Policy {})
+    })
+  })
 }
 
 test "no retirement takes a month past the turnover limit" {
