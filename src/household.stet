@@ -159,7 +159,7 @@ pub fn Household.resume(edit self, today: Day) {
 // Leaves the panel and the pool. Nothing can refuse this.
 pub fn Household.withdraw(edit self, today: Day) {
   // The panel's date never goes back.
-  require @stays.all(stay => stay.start <= today)
+  require @stays.last() is not some(stay) or stay.start <= today
 
   claim @has_same_past(old self, today)
   claim every day: Day {

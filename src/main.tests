@@ -447,6 +447,16 @@ test "the panel rotates by itself, even across a restart" with scenarios {
   })
 }
 
+test "a day becomes final at midnight, even if nobody changes anything" with scenarios {
+  with_server(() => {
+    root = log_in("root")
+    move_clock(15h)
+    expect becomes_true(10s, () => root.get("/membership/2027-03-01").json_at("is_final") == "true")
+    move_clock(-1h)
+    expect root.get("/membership/2027-03-01").json_at("is_final") == "true"
+  })
+}
+
 fn set_up_customer(name: Str) -> Customer {
   (owner, spare, root) = (register(name, "north"), log_in(name), log_in("root"))
   set_policy(root, `{"max_stay_days":5,"rest_days":1,"offer_days":1,"reinvite_days":1}`)

@@ -29,18 +29,19 @@ fn member_on(day: Day, id: Str, household: Household) -> Member {
   Member { household: id, region, size, age }
 }
 
-// A day is final once it has ended. A later day's membership is a forecast.
+// A day is final once a change has been saved on a later one, as the hourly round's is at midnight.
+// The clock alone wouldn't do, since it can be set back, and a change may still be on its way.
 data Membership { date: Date, is_final: Bool, members: List<Member>, next: Text? }
 Membership is Json { writes_null = true }
 
 fn membership(_: Analyst, request: Request, date: Date, wanted: Page) -> Membership {
-  (now, day) = (Clock.now(), date.day_number())
+  day = date.day_number()
   database.read(request, state => {
     page = state.households.all().page(wanted.cursor, wanted.limit, (id, household) => {
       if household.is_member_on(day) { some(member_on(day, id, household)) } else { none }
     })
 
-    Membership { date, is_final: day < state.today(now), members: page.items, next: page.next }
+    Membership { date, is_final: day < state.last_change_on, members: page.items, next: page.next }
   })
 }
 

@@ -20,7 +20,7 @@ pub type State {
   pub households: store.Table<Text, Household, store.InMemory, HouseholdIndexes> = store.Table(),
   pub policy: Policy = Policy {},
   pub targets: Targets = Targets {},
-  last_change_on: Day = 0,
+  pub readonly last_change_on: Day = 0,
 }
 
 pub State is store.Tables
