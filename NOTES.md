@@ -20,3 +20,28 @@
 5. Anyone may leave at once.
 6. The membership of a day that has ended never changes.
 7. A household can't see another household, or answer for it.
+
+## Other rules
+- Days are in UTC. A day's membership is as it stands at the end of that day, so the day of joining
+  counts, and the day of leaving or pausing doesn't. A rest is counted from the day of leaving.
+- A day's membership has `is_final` from just after its midnight. A later day's is a forecast.
+- The service's date never goes back. If the clock is wrongly set ahead, it stays at that date until
+  the real one catches up, so restore a backup.
+- Of equally good households, the one that has been eligible longest is invited, and then the one
+  that registered first. One that reduces no shortage isn't invited, and one that does is invited even
+  if it adds to a surplus elsewhere.
+- An offer stands even if the targets or the household's profile change. The service sends no mail:
+  a household sees its offer when it signs in.
+- The wait after a declined or lapsed offer shows as `resting`. Withdrawing from an open offer
+  counts as letting it lapse.
+- Only a household that's on the panel can pause. The head of a household has to be 18 to 130.
+- A group that has no target has a target of 0. A household can only choose a region that's in the
+  targets, but may keep one that has been dropped.
+- An early retirement counts in the month of the household's first day off the panel. If it's
+  canceled, or the household withdraws first, it no longer counts. Withdrawals and ends of term never do.
+- The turnover limit can't be lowered below the early retirements of this month or of a later one.
+- A round of retirements only runs when a manager asks, and takes effect that day. It takes the
+  longest-serving first. It doesn't count offers, or count or retire members who are paused, have a
+  retirement planned or leave within the lookahead.
+- `lookahead_days` has to be less than `max_stay_days`.
+- The limits are 200,000 accounts, 1,000 regions, 5,000 households in a round and 60 months in a forecast.

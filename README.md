@@ -1,3 +1,89 @@
 # Rotating Audience Panel
 
-An HTTP service that keeps a panel of volunteer households balanced, and limits how long each stays.
+An HTTP service that keeps a panel of volunteer households close to its targets for region,
+household size and age. Members leave when their term ends, rest, and go back into the waiting pool.
+Every hour, the service invites the households that fill the most shortages.
+
+## Running it
+
+    stet build
+    ADMIN_NAME=root ADMIN_PASSWORD='a long password' tmp/main
+
+It listens on 127.0.0.1:8080 and keeps its data in data/. `HOST`, `PORT` and `DATA` change those.
+In another shell:
+
+    token() { sed 's/.*"token":"\([^"]*\)".*/Authorization: Bearer \1/'; }
+    api=127.0.0.1:8080
+    root=$(curl -s $api/login --json '{"name":"root","password":"a long password"}' | token)
+    ann=$(curl -s $api/signup --json '{"name":"ann","password":"another password"}' | token)
+
+    curl $api/targets -H "$root" -X PUT --json '{"regions":{"north":2},"sizes":{"5+":1},"ages":{"65+":1}}'
+    curl $api/household -H "$ann" -X PUT --json '{"region":"north","size":2,"birth_year":1950}'
+    curl $api/invitations -H "$root" --json '{}'
+    curl $api/household/accept -H "$ann" -X POST
+    curl $api/membership/$(date -u +%F) -H "$root"
+    curl "$api/forecast?months=3" -H "$root"
+
+## Routes
+
+Anyone can `POST /signup` and `/login` with a `name` and a `password`, and then `/logout`. Each role
+can do all that the ones above it can. Dates look like 2027-03-01. A list takes `limit` (up to
+10,000) and `cursor`, and goes on until its `next` is null. A refusal is `{"error":…,"message":…}`.
+
+| Role | Route | What it does |
+|-|-|-|
+| household | `GET /regions` | Lists the regions to choose from |
+| | `PUT /household` | Joins the waiting pool, or changes `region`, `size` and `birth_year` |
+| | `GET /household` | Shows its stays, any offer, and its status: `waiting`, `invited`, `member`, `paused`, `resting` or `withdrawn` |
+| | `POST /household/accept`, `/decline` | Answers its offer |
+| | `POST /household/pause`, `/resume` | Pauses with `{"until":DATE}`, the first day back, or with `{}` until it resumes |
+| | `POST /household/withdraw`, `/volunteer` | Leaves the panel and the pool at once, or goes back into the pool |
+| analyst | `GET /membership/DATE` | Lists that day's valid members, with their groups on that day |
+| | `GET /balance` | Shows each group's target, members, open offers and shortfall |
+| | `GET /forecast?months=12` | Counts each month's departures, and the members and shortfall at its end if nobody joins |
+| | `GET /departures?through=DATE` | Lists who is due to leave, when and why |
+| | `GET /policy`, `/targets` | Shows the settings |
+| manager | `PUT /targets` | Sets counts for `regions`, `sizes` (1, 2, 3, 4, 5+) and `ages` (18-34, 35-49, 50-64, 65+) |
+| | `PATCH /policy` | Changes any of the settings below |
+| | `GET /households?status=invited` | Lists households, with their accounts' names |
+| | `POST /invitations` | Runs a round of invitations now, with `{}` or `{"limit":N}` |
+| | `POST /retirements` | The same, for a round that retires members whom none of their groups needs |
+| | `PUT`, `DELETE /households/ID/retirement` | Plans an early retirement with `{"leaves_on":DATE}`, or cancels it |
+| | `PUT /roles` | Gives the account `name` a `role`. Only an `admin` can demote a manager |
+
+| Setting | Default | Meaning |
+|-|-|-|
+| `max_stay_days` | 730 | The term of a stay that begins from now on |
+| `rest_days` | 365 | The rest that follows such a stay, however it ends |
+| `offer_days` | 14 | How long an offer stays open after the day that it's made |
+| `reinvite_days` | 30 | The wait after an offer is declined or lapses |
+| `lookahead_days` | 0 | Members are counted as of this many days ahead, so that they're replaced before they leave |
+| `monthly_turnover_limit` | 0 | The most early retirements in a calendar month |
+| `invites_hourly` | true | Whether rounds of invitations run by themselves |
+
+The *shortfall* is the sum, over all groups, of how far each is below its target. An unanswered
+offer counts as a filled place.
+
+## What's checked
+
+**Proved**
+- No stay is longer than the term that it began with, and a household is only a member during a stay.
+- No stay begins before the rest that follows an earlier one is over. A household that's on the
+  panel, is resting or has withdrawn gets no offer.
+- Given the eligible households and each group's gap, every pick of a round reduces the shortfall as
+  much as any that's left could, and a tie goes to the first in line. A round only stops at its limit,
+  or when nobody would help. Finding those households, putting them in line and counting the gaps
+  are only tested.
+- A withdrawal leaves the household with no offer, out of the pool, and out of the membership of that
+  day and every later one. That the route never refuses it is only tested.
+- No action on a household changes its membership or its profile for a day before the one on which
+  it's taken. That the service's date never goes back is only tested.
+
+**Checked on every change,** which isn't saved if it breaks one
+- Early retirements stay within the monthly turnover limit, even when the limit is lowered.
+- A household's stays are never dropped or given other terms.
+- Only a household itself sets its profile or joins the panel.
+
+**Only tested:** the reports, the choice of surplus members, who may use each route, and what survives
+a crash. Invitations, pauses, retirements and each day's membership are compared with a plain model.
+test/run.stet runs the built server with 200,000 households, where a round takes about 0.1 s.
