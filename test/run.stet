@@ -4,12 +4,14 @@
 import exec
 import json { Json }
 import settings
+import tasks
 import unix
 import web
 import server/members
 import server/rules
 import server/saved_state
 import /src/accounts { max_accounts }
+import /src/calendar { Day }
 import /src/household { Household }
 import /src/panel { max_round }
 import /src/policy { Policy }
@@ -19,30 +21,34 @@ import /src/state { database }
 const region_count = 1_000
 const batch_size = 2_000
 
-// Signing up so many would take hours, so they're written straight to the store. Each has served
-// two stays, and every other one is now serving a third.
+// It has served two stays, and every other one is now serving a third.
+fn veteran(n: Int, today: Day) -> Household {
+  region = "r{n / 2 % region_count}"
+  profile = Profile { region, size: 1 + n % 7, birth_year: 1930 + n % 71 }
+  var household = Household(today - 4_000, n, profile)
+  for days_ago in [4_000, 2_000, n % 700].first_items(3 - n % 2) {
+    household.invite(today - days_ago, Policy {})
+    household.accept(today - days_ago, Policy {})
+  }
+
+  household
+}
+
+// Signing up so many would take hours, so they're written straight to the store. Its rules only
+// let a household be added in a change of its own.
 fn add_households() {
-  with saved_state.Store = database.open() {
+  opened = database.open()
+  operator = opened.operator()
+  with saved_state.Store = take opened {
     for first in 0..max_accounts by batch_size {
-      database.change(rules.no_caller(), (state, tx) => {
-        today = state.today(tx.now)
-        for n in first..first + batch_size {
-          account = members.add_account(edit tx, "home{n}", members.no_password(), database)
-          profile = Profile {
-            region: "r{n / 2 % region_count}",
-            size: 1 + n % 7,
-            birth_year: 1930 + n % 71,
-          }
+      ids = database.change(rules.no_caller(), (_, tx) => List.filled_by(batch_size, i => {
+        members.add_account(edit tx, "home{first + i}", members.no_password(), database).id
+      }))
 
-          var household = Household(today - 4_000, n, profile)
-          for days_ago in [4_000, 2_000, n % 700].first_items(3 - n % 2) {
-            household.invite(today - days_ago, Policy {})
-            household.accept(today - days_ago, Policy {})
-          }
-
-          state.households.insert(account.id, household)
-        }
-      })
+      _ = tasks.map_index(batch_size, i => database.change(rules.no_caller(), (state, tx) => {
+        tx.act_for(operator, ids[i])
+        state.households.insert(ids[i], veteran(first + i, state.today(tx.now)))
+      }))
     }
   }
 }
