@@ -5,7 +5,8 @@ import tasks
 import server/access_test { Customer }
 import server/request_search
 import server/scenarios {
-  Reply, TestClient, anonymous, as_user, becomes_true, day, kill, move_clock, start, wait,
+  Reply, TestClient, anonymous, as_user, becomes_true, day, fill_in_path, kill, move_clock,
+  served_routes, start, wait,
 }
 
 // The server has three regions, wants nobody yet, and only invites when a test asks it to.
@@ -122,6 +123,49 @@ test "staff give out roles up to their own, and can take them back" with scenari
 
     expect set_role(log_in("root"), "mia", "household") == 204
     expect set_role(mia, "ann", "household") == 403
+  })
+}
+
+// The least role that may use each route, as README.md has it. Anyone may use one with none.
+table least_role(route: Str) -> Role? {
+  "POST /signup"              => none
+  "POST /login"               => none
+  "GET /healthz"              => none
+  "POST /logout"              => :household
+  "GET /regions"              => :household
+  "GET /household"            => :household
+  "PUT /household"            => :household
+  "POST /household/accept"    => :household
+  "POST /household/decline"   => :household
+  "POST /household/pause"     => :household
+  "POST /household/resume"    => :household
+  "POST /household/withdraw"  => :household
+  "POST /household/volunteer" => :household
+  "GET /membership/:date"     => :analyst
+  "GET /balance"              => :analyst
+  "GET /forecast"             => :analyst
+  "GET /departures"           => :analyst
+  "GET /policy"               => :analyst
+  "GET /targets"              => :analyst
+  else                        => :manager
+}
+
+// A new route is taken to be for managers until it's listed above.
+test "each route lets in its role and the higher ones, and nobody else" with scenarios {
+  role = each(Role.all)
+  with_server(() => {
+    client = hire("kim", role.name)
+    routes = served_routes().sorted_by(((_, pattern)) => pattern == "/logout")
+    expect routes.size > 20
+    for (method, pattern) in routes {
+      least = least_role("{method} {pattern}") else continue
+      for path in fill_in_path(pattern, ["2027-03-01"]) {
+        body = if method == "GET" { "" } else { `{}` }
+        status = client.call(method, path, body).status()
+        expect status != 401 and (status == 403) == (role.rank < least.rank)
+        expect anonymous().call(method, path, body).status() == 401
+      }
+    }
   })
 }
 
@@ -269,7 +313,6 @@ test "whatever fails, a withdrawal that was acknowledged is kept" with scenarios
   })
 }
 
-// A customer is one member of the panel. On the way, it uses the routes that need a certain state.
 test "analysts get the membership of any day, as it was on that day" with scenarios {
   with_server(() => {
     (root, ada) = (log_in("root"), hire("ada", "analyst"))
@@ -355,6 +398,26 @@ test "early retirements stop at each month's limit, and withdrawals don't" with 
     move_clock(day)
     expect cancel_retirement(root, cy) == 409 and act(cy, "withdraw").status() == 200
     expect retire(root, bo, "2027-03-15") == 409 and act(bo, "withdraw").status() == 200
+  })
+}
+
+test "an analyst can't invite or retire anyone, and a manager can" with scenarios {
+  with_server(() => {
+    (mia, ada) = (hire("mia", "manager"), hire("ada", "analyst"))
+    set_policy(mia, `{"monthly_turnover_limit":9}`)
+    [ann, bo] = fill_panel(mia, ["ann", "bo"]) else panic("two have joined")
+    cy = register("cy", "south")
+    set_targets(mia, `{"regions":{"north":0,"south":1}}`)
+    expect retire(mia, ann, "2027-03-20") == 204
+
+    households = mia.get("/households").body
+    expect ada.post("/invitations", `{}`).status() == 403
+    expect ada.post("/retirements", `{}`).status() == 403
+    expect retire(ada, bo, "2027-03-20") == 403 and cancel_retirement(ada, ann) == 403
+    expect mia.get("/households").body == households
+
+    expect invite(mia) == [id_of(cy)] and run_round(mia, "/retirements") == [id_of(bo)]
+    expect cancel_retirement(mia, ann) == 204
   })
 }
 
@@ -457,6 +520,7 @@ test "a day becomes final at midnight, even if nobody changes anything" with sce
   })
 }
 
+// A customer is one member of the panel. On the way, it uses the routes that need a certain state.
 fn set_up_customer(name: Str) -> Customer {
   (owner, spare, root) = (register(name, "north"), log_in(name), log_in("root"))
   set_policy(root, `{"max_stay_days":5,"rest_days":1,"offer_days":1,"reinvite_days":1}`)
