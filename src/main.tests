@@ -5,8 +5,8 @@ import tasks
 import server/access_test { Customer }
 import server/request_search
 import server/scenarios {
-  Reply, TestClient, anonymous, as_user, becomes_true, day, fill_in_path, kill, move_clock,
-  served_routes, start, wait,
+  Reply, TestClient, anonymous, as_user, becomes_true, day, fill_in_path, kill, main_host,
+  move_clock, power_loss, served_routes, set_disk_fault, start, wait,
 }
 
 // The server has three regions, wants nobody yet, and only invites when a test asks it to.
@@ -310,6 +310,25 @@ test "whatever fails, a withdrawal that was acknowledged is kept" with scenarios
     reply = simulate(() => act(ann, "withdraw"))
     if reply.end is :status(200) { expect status_of(ann) == "withdrawn" }
     expect act(ann, "withdraw").text_at("stays.0.leaves_on") == "2027-03-01"
+  })
+}
+
+// `set_disk_fault(:full)` would fail every write, even to the space that the store has reserved.
+test "a household can still log in and withdraw when the disk is full" with scenarios {
+  with_server(() => {
+    root = log_in("root")
+    [ann, bo, cy] = fill_panel(root, ["ann", "bo", "cy"]) else panic("three have joined")
+    main_host().edit_disk(disk => disk.free_bytes = 0)
+
+    // Ann's write is the one that finds the disk full, and by Cy's the store knows that it is.
+    expect act(ann, "withdraw").status() == 200
+    expect act(bo, "pause", `{}`).status() == 507
+    expect act(log_in("cy"), "withdraw").status() == 200
+    expect act(cy, "volunteer").status() == 507
+
+    power_loss()
+    start([])
+    expect members_on(root, "2027-03-01") == [id_of(bo)]
   })
 }
 
