@@ -4,6 +4,7 @@ import json
 import tasks
 import server/access_test { Customer }
 import server/request_search
+import server/two_worlds
 import server/scenarios {
   Reply, TestClient, anonymous, as_user, becomes_true, day, fill_in_path, kill, main_host,
   move_clock, power_loss, served_routes, set_disk_fault, start, wait,
@@ -568,6 +569,27 @@ fn set_up_customer(name: Str) -> Customer {
 test "each route keeps households apart" with scenarios {
   set_time_limit(5m)
   access_test.run(with_server, set_up_customer)
+}
+
+// Who is invited does depend on the other households, so no round runs after the secret.
+test "a household can't tell what another has done" with scenarios {
+  secret = each("register", "move", "accept", "withdraw")
+  two_worlds.run(with_server, worlds => {
+    root = log_in("root")
+    set_targets(root, `{"regions":{"north":3,"south":0}}`)
+    ann = if secret == "register" { sign_up("ann") } else { register("ann", "north") }
+    (bo, cy, di) = (register("bo", "north"), register("cy", "north"), sign_up("di"))
+    _ = invite(root)
+
+    _ = worlds.secretly(owner: ann, outsiders: [bo, cy, di, anonymous()], () => match secret {
+      "register" | "move" => put_profile(ann, "south", size: 7, birth_year: 1955)
+      else => act(ann, secret)
+    })
+
+    // These only work in the right order, so the test wouldn't find them by itself.
+    expect act(cy, "decline").status() == 200 and act(bo, "accept").status() == 200
+    expect act(bo, "pause", `{}`).status() == 200 and act(bo, "resume").status() == 200
+  })
 }
 
 // This sends thousands of generated requests, and fails if one breaks a rule in state.stet, causes
