@@ -10,7 +10,10 @@ type Who = Int where 0 <= it <= 4
 type Few = Int where 1 <= it <= 4
 type Wanted = Int where 0 <= it <= 3
 
-data Kind { is_north: Bool, is_single: Bool, is_young: Bool }
+// A run begins in 2027 and goes on into 2028, when those who were born in 1963 turn 65.
+type BirthYear = Int where 1962 <= it <= 1964
+
+data Kind { is_north: Bool, is_single: Bool, birth_year: BirthYear }
 
 type Step =
   | next_day
@@ -25,7 +28,10 @@ type Step =
   | change(Who, Kind)
   | retire(Who, in_days: Wanted)
   | cancel_retirement(Who)
-  | set_terms(stay: Few, rest: Few)
+  | retire_surplus(limit: Few)
+  | set_terms(stay: Few, rest: Few, lookahead: Wanted)
+  | set_targets([Wanted; 6])
+  | set_turnover_limit(Wanted)
 
 // Each count is of days that are left, including today.
 data Home {
@@ -39,21 +45,24 @@ data Home {
   retires_on: Int? = none,
   is_out: Bool = false,
   days_in_line: Int = 0,
+  days_served: Int = 0,
 }
 
 type Model {
   homes: List<Home>,
-  wanted: [Wanted; 6],  // North, south, single, couple, young and old.
-  day: Int = 0,         // Day 0 is March 27, so April begins on day 5.
+  wanted: [Wanted; 6],  // North, south, single, couple, under 65 and older.
+  day: Int = 0,         // Day 0 is December 27, so January begins on day 5.
   stay: Int = 3,
   rest: Int = 2,
+  lookahead: Int = 0,
+  turnover_limit: Int = 1,
   retired: List<Int> = [],                // The days on which retirements took effect.
   rosters: List<List<(Int, Kind)>> = [],  // The members of each day that has ended.
 }
 
+const everyone = [0, 1, 2, 3, 4]
 const offer_days = 1
 const reinvite_days = 2
-const turnover_limit = 1
 
 fn Home.is_member(self) -> Bool { @term > 0 and @pause == 0 }
 
@@ -75,9 +84,23 @@ fn Model.roster(self) -> List<(Int, Kind)> {
   members
 }
 
+// The panel as it will be after the lookahead, if nobody does anything.
+fn Model.ahead(self) -> Model {
+  var later = copy self
+  for _ in 0..@lookahead { later.next_day() }
+  later
+}
+
+// The shortfall that invitations have to fill, if `extra` had offers too.
 fn Model.shortfall_with(self, extra: [Kind]) -> Int {
-  kinds = @homes.filter(home => home.is_member() or home.offer > 0).map(home => home.kind) + extra
-  yes = [kinds.count(k => k.is_north), kinds.count(k => k.is_single), kinds.count(k => k.is_young)]
+  later = @ahead()
+  placed = everyone.filter(who => later.homes[who].is_member() or @homes[who].offer > 0)
+  later.shortfall_of(placed.map(who => @homes[who].kind) + extra)
+}
+
+fn Model.shortfall_of(self, kinds: [Kind]) -> Int {
+  under_65 = kinds.count(k => date(@day).year - k.birth_year < 65)
+  yes = [kinds.count(k => k.is_north), kinds.count(k => k.is_single), under_65]
   var total = 0
   for i, count in yes {
     total += max(@wanted[2 * i] - count, 0) + max(@wanted[2 * i + 1] - (kinds.size - count), 0)
@@ -89,7 +112,7 @@ fn Model.shortfall_with(self, extra: [Kind]) -> Int {
 fn Model.invite(edit self, limit: Int) -> List<Int> {
   var chosen = List<Int>()
   while chosen.size < limit {
-    eligible = List.filled_by(@homes.size, who => who).filter(who => @homes[who].is_eligible())
+    eligible = everyone.filter(who => @homes[who].is_eligible())
     best = eligible.min_by(
       who => (@shortfall_with([@homes[who].kind]), -@homes[who].days_in_line, who)
     ) else break
@@ -102,11 +125,41 @@ fn Model.invite(edit self, limit: Int) -> List<Int> {
   chosen
 }
 
+// Whether the shortfall would be the same without `who`, both today and after the lookahead.
+fn Model.can_spare(self, staying: [Int], who: Int) -> Bool {
+  kinds = staying.map(other => @homes[other].kind)
+  others = staying.filter(other => other != who).map(other => @homes[other].kind)
+  [copy self, @ahead()].all(panel => panel.shortfall_of(others) == panel.shortfall_of(kinds))
+}
+
+fn Model.retire_surplus(edit self, limit: Int) -> List<Int> {
+  var chosen = List<Int>()
+  while chosen.size < limit and @retirements_in(month(@day)) < @turnover_limit {
+    staying = everyone.filter(who => {
+      home = @homes[who]
+      home.is_member() and home.retires_on is none and home.term > @lookahead
+    })
+
+    spare = staying.filter(who => @can_spare(staying, who))
+    senior = spare.min_by(who => (-@homes[who].days_served, who)) else break
+    @homes[senior].retires_on = @day
+    @carry_out_retirements()
+    chosen.push(senior)
+  }
+
+  chosen
+}
+
+fn Model.retirements_in(self, wanted: time.YearMonth) -> Int {
+  (@retired + @homes.filter_map(home => home.retires_on)).count(day => month(day) == wanted)
+}
+
 fn Model.next_day(edit self) {
   @rosters.push(@roster())
   @day += 1
   for edit home in @homes {
     home.days_in_line = if home.is_eligible() { home.days_in_line + 1 } else { 0 }
+    home.days_served += 1
     home.rest = max(home.rest - 1, 0)
     home.offer = max(home.offer - 1, 0)
     home.cooling = max(home.cooling - 1, 0)
@@ -126,9 +179,12 @@ fn Model.carry_out_retirements(edit self) {
   }
 }
 
-fn month(day: Int) -> Int {
-  (time.Date { year: 2027, month: 3, day: 27 }.plus_days(day) else panic("too late")).month
-}
+const first_date = time.Date { year: 2027, month: 12, day: 27 }
+const first_day = first_date.day_number()
+
+fn date(day: Int) -> time.Date { first_date.plus_days(day) else panic("too late") }
+
+fn month(day: Int) -> time.YearMonth { date(day).year_month() }
 
 // Returns whether a household's or a manager's step is allowed.
 fn Model.act(edit self, who: Int, step: Step) -> Bool {
@@ -150,8 +206,7 @@ fn Model.act(edit self, who: Int, step: Step) -> Bool {
     :change(_, kind) => home.kind = kind
     :retire(_, in_days) if in_days < home.term => {
       @homes[who].retires_on = none
-      planned = @retired + @homes.filter_map(other => other.retires_on)
-      is_full = planned.count(day => month(day) == month(@day + in_days)) >= turnover_limit
+      is_full = @retirements_in(month(@day + in_days)) >= @turnover_limit
       if not is_full { home.retires_on = @day + in_days }
       @homes[who] = home
       @carry_out_retirements()
@@ -165,13 +220,19 @@ fn Model.act(edit self, who: Int, step: Step) -> Bool {
   true
 }
 
-const first_day = time.Date { year: 2027, month: 3, day: 27 }.day_number()
-
 fn profile_of(kind: Kind) -> Profile {
   Profile {
     region: if kind.is_north { "north" } else { "south" },
     size: if kind.is_single { 1 } else { 2 },
-    birth_year: if kind.is_young { 2000 } else { 1950 },
+    birth_year: kind.birth_year,
+  }
+}
+
+fn targets_of(wanted: [Wanted; 6]) -> Targets {
+  Targets {
+    regions: Map.of_pairs([("north", wanted[0]), ("south", wanted[1])]),
+    sizes: Map.of_pairs([(SizeBand.one, wanted[2]), (SizeBand.two, wanted[3])]),
+    ages: Map.of_pairs([(AgeBand.under_65, wanted[4]), (AgeBand.over_64, wanted[5])]),
   }
 }
 
@@ -182,15 +243,10 @@ fn new_state(kinds: [Kind], wanted: [Wanted; 6]) -> State {
     rest_days: 2,
     offer_days,
     reinvite_days,
-    monthly_turnover_limit: turnover_limit,
+    monthly_turnover_limit: 1,
   }
 
-  state.targets = Targets {
-    regions: Map.of_pairs([("north", wanted[0]), ("south", wanted[1])]),
-    sizes: Map.of_pairs([(SizeBand.one, wanted[2]), (SizeBand.two, wanted[3])]),
-    ages: Map.of_pairs([(AgeBand.under_35, wanted[4]), (AgeBand.over_64, wanted[5])]),
-  }
-
+  state.targets = targets_of(wanted)
   for who, kind in kinds {
     state.households.insert("{who}", Household(first_day, who, profile_of(kind)))
   }
@@ -239,10 +295,32 @@ fn take_step(edit state: State, edit model: Model, step: Step) {
       take_step(edit state, edit model, :invite(4))
       for who in 0..5 { take_step(edit state, edit model, :accept(who)) }
     }
-    :set_terms(stay, rest) => {
-      state.policy = Policy { ..state.policy, max_stay_days: stay, rest_days: rest }
+    :retire_surplus(limit) => {
+      retired = turnover.retire_surplus(edit state, today, limit)
+      expect retired == model.retire_surplus(limit).map(who => "{who}")
+    }
+    :set_terms(stay, rest, lookahead) => {
       model.stay = stay
       model.rest = rest
+      model.lookahead = min(lookahead, stay - 1)
+      state.policy = Policy {
+        ..state.policy,
+        max_stay_days: stay,
+        rest_days: rest,
+        lookahead_days: model.lookahead,
+      }
+    }
+    :set_targets(wanted) => {
+      state.targets = targets_of(wanted)
+      model.wanted = wanted
+    }
+    :set_turnover_limit(limit) => {
+      // No stay is long enough for a retirement to be planned further ahead.
+      fits = [0, 4].all(days => model.retirements_in(month(model.day + days)) <= limit)
+      state.policy.monthly_turnover_limit = limit
+      expect state.fits_turnover_limit(today) == fits
+      if fits { model.turnover_limit = limit }
+      state.policy.monthly_turnover_limit = model.turnover_limit
     }
     :accept(who)
         | :decline(who)
@@ -259,14 +337,9 @@ fn take_step(edit state: State, edit model: Model, step: Step) {
 }
 
 // Each step may also end the day, so that a run is long enough for households to return.
-test "the panel agrees with a plain model" (
-  kinds: [Kind; 5],
-  wanted: [Wanted; 6],
-  steps: List<(Step, Bool)>,
-) {
+fn compare(kinds: [Kind; 5], wanted: [Wanted; 6], steps: [(Step, Bool)]) {
   var state = new_state(kinds, wanted)
   var model = Model { homes: kinds.map(kind => Home { kind }), wanted }
-  take_step(edit state, edit model, :invite_and_accept)
   for (step, ends_day) in steps {
     take_step(edit state, edit model, step)
     if ends_day { model.next_day() }
@@ -279,4 +352,42 @@ test "the panel agrees with a plain model" (
     expect roster_on(state, first_day + day)
       == roster.map(((who, kind)) => ("{who}", profile_of(kind)))
   }
+}
+
+test "the panel agrees with a plain model" (
+  kinds: [Kind; 5],
+  wanted: [Wanted; 6],
+  steps: List<(Step, Bool)>,
+) {
+  compare(kinds, wanted, [(Step.invite_and_accept, false)] + steps)
+}
+
+// Generated steps seldom build up a surplus, so this one has a panel join over two days, and then
+// changes the targets on December 30. The lookahead may reach into January from there.
+test "rounds around the new year agree with the model" (
+  kinds: [Kind; 5],
+  wanted: [Wanted; 6],
+  first_to_join: Who,
+  lookahead: Wanted,
+  turnover_limit: Wanted,
+  before_rounds: Step,
+  round_size: Few,
+  steps: List<(Step, Bool)>,
+) {
+  opening: List<(Step, Bool)> = [
+    (:next_day, false),
+    (:set_terms(4, 1, 0), true),
+    (:invite(4), false),
+    (:accept(first_to_join), true),
+    (:invite_and_accept, false),
+    (:set_terms(4, 1, lookahead), false),
+    (:set_turnover_limit(turnover_limit), false),
+    (:set_targets(wanted), false),
+    (before_rounds, false),
+    (:retire_surplus(round_size), false),
+    (:invite(round_size), true),
+    (:retire_surplus(4), false),
+  ]
+
+  compare(kinds, [3; 6], opening + steps)
 }
