@@ -2,7 +2,7 @@
 // date, and leaves the days before that as they were.
 import server/store
 import ./calendar { Day }
-import ./policy { Days, Policy }
+import ./policy { Policy }
 import ./profile { Profile }
 import ./refusals { Refusal }
 import ./stay { Stay }
@@ -50,13 +50,29 @@ pub fn Household.current_stay(self, today: Day) -> read Stay? {
   if stay.covers(today) { stay } else { none }
 }
 
-// Whether it has each of the stays that it had `earlier`, with the same start, term and rest.
-pub fn Household.has_stays_of(self, earlier: Household) -> Bool {
-  terms(@stays.first_items(earlier.stays.size)) == terms(earlier.stays)
+// Whether it has each of the stays that it had `earlier`, changed at most from today on.
+pub fn Household.has_stays_of(self, earlier: Household, today: Day) -> Bool {
+  earlier.stays.size <= @stays.size
+    and every at in 0..earlier.stays.size { @stays[at].continues(earlier.stays[at], today) }
 }
 
-fn terms(stays: [Stay]) -> List<(Day, Days, Days)> {
-  stays.map(stay => (stay.start, stay.term_days, stay.rest_days))
+// Whether it has the profile that it had `earlier` for each day of a stay before today.
+pub fn Household.has_profiles_of(self, earlier: Household, today: Day) -> Bool {
+  (@profile == earlier.profile and @former_profiles == earlier.former_profiles)
+    or every at in 0..earlier.stays.size {
+      every day in earlier.stays[at].start..min(earlier.stays[at].end, today) {
+        @profile_on(day) == earlier.profile_on(day)
+      }
+    }
+}
+
+// Whether each stay after the first `known` ones begins today, on the policy's terms.
+pub fn Household.joins_on(self, today: Day, policy: Policy, known: Size) -> Bool {
+  every at in known..@stays.size {
+    @stays[at].start == today
+      and @stays[at].term_days == policy.max_stay_days
+      and @stays[at].rest_days == policy.rest_days
+  }
 }
 
 pub fn Household.has_offer(self, today: Day) -> Bool { @answer_by is some(last) and today <= last }
@@ -81,11 +97,8 @@ pub fn Household.status(self, today: Day) -> Status {
 }
 
 pub fn Household.profile_on(self, day: Day) -> read Profile {
-  for former in @former_profiles {
-    if day < former.until { return former.profile }
-  }
-
-  @profile
+  former = @former_profiles.first_where(former => day < former.until) else return @profile
+  former.profile
 }
 
 pub fn Household.set_profile(edit self, today: Day, take profile: Profile) {
@@ -200,6 +213,34 @@ pub fn Household.cancel_retirement(edit self, today: Day) {
   stay = @current_stay(today) else fail Refusal.no_retirement
   if stay.ending is not :retired { fail Refusal.no_retirement }
   @stays[@stays.size - 1].end_on(stay.term_end(), :term_over)
+}
+
+// What the store's rules ask of a changed row is enough for analysts to see the same for each day
+// that has ended, and for no rest to be cut short.
+pub proof fn rules_keep_the_past(earlier: Household, later: Household, today: Day, policy: Policy) {
+  require later.has_stays_of(earlier, today), later.has_profiles_of(earlier, today)
+  require later.joins_on(today, policy, earlier.stays.size)
+
+  claim every day: Day {
+    if day < today { later.is_member_on(day) == earlier.is_member_on(day) }
+  }
+
+  claim every day: Day {
+    if day < today and earlier.is_member_on(day) {
+      later.profile_on(day) == earlier.profile_on(day)
+    }
+  }
+
+  claim every at, stay in earlier.stays {
+    later.stays[at].rested_on() >= min(stay.end, today) + stay.rest_days
+  }
+}
+
+// A new row isn't in the membership of any day that has ended.
+pub proof fn newcomer_has_no_past(household: Household, today: Day, policy: Policy) {
+  require household.joins_on(today, policy, 0)
+
+  claim every day: Day { day >= today or not household.is_member_on(day) }
 }
 
 // Analysts see the same for each day before today.

@@ -62,13 +62,23 @@ pub State is saved_state.Stored {
   fn rules(before: State, after: State, edit tx: Tx) {
     // A new table won't compile until it's listed here.
     State { households, policy, targets: _, last_change_on: _ } = after
+    today = before.today(tx.now)
 
-    // A stay that was dropped, or given other terms, would take its rest with it.
-    keeps_stays = households.all_changes(before.households, (_, old_row, new_row) => {
-      old_row is not some(earlier) or (new_row is some(row) and row.has_stays_of(earlier))
+    // A stay that was dropped, ended sooner or given other terms would take its rest with it.
+    keeps_past = households.all_changes(before.households, (_, old_row, new_row) => {
+      old_row is not some(earlier)
+        or (new_row is some(row)
+          and row.has_stays_of(earlier, today)
+          and row.has_profiles_of(earlier, today))
     })
 
-    tx.guard_rule("a household keeps its stays, and their terms", keeps_stays)
+    tx.guard_rule("a household keeps its past, and its stays' terms", keeps_past)
+
+    joins_today = households.all_changes(before.households, (_, old_row, new_row) => {
+      new_row is not some(row) or row.joins_on(today, before.policy, old_row?.stays.size else 0)
+    })
+
+    tx.guard_rule("a stay begins today, on the terms in force", joins_today)
 
     speaks_for_itself = households.all_changes(before.households, (id, old_row, new_row) => {
       id == tx.user_id
@@ -87,8 +97,8 @@ pub State is saved_state.Stored {
 
     tx.guard_rule("no retirement takes a month past the turnover limit", within_limit)
 
-    limit_covers_plans = limit >= before.policy.monthly_turnover_limit
-      or after.fits_turnover_limit(before.today(tx.now))
+    limit_covers_plans =
+      limit >= before.policy.monthly_turnover_limit or after.fits_turnover_limit(today)
     tx.guard_rule("the turnover limit isn't lowered below what's planned", limit_covers_plans)
   }
 }

@@ -5,10 +5,14 @@ import ./refusals { Refusal }
 
 const a_couple = Profile { region: "north", size: 2, birth_year: 1940 }
 
+fn join(edit household: Household, day: Day, policy: Policy) {
+  household.invite(day, policy)
+  household.accept(day, policy)
+}
+
 fn member(number: Int, policy: Policy) -> Household {
   var household = Household(0, number, a_couple)
-  household.invite(0, policy)
-  household.accept(0, policy)
+  join(edit household, 0, policy)
   household
 }
 
@@ -24,47 +28,115 @@ fn retire(edit state: State, id: Str, day: Day) {
   _ = state.households.update(id, household => household.plan_retirement(0, day))
 }
 
-// Returns whether the rules let Ann make this edit.
-fn is_allowed(make_edit: fn(edit State) fails Refusal) -> Bool {
-  before = small_panel()
-  var after = copy before, tx = saved_state.fake_tx("ann", Moment.epoch())
-  make_edit(edit after)
+// Ann edits the small panel, and then makes a change on the day `today`. Returns the rule that the
+// change breaks, or "" if it breaks none.
+fn broken_rule(
+  change: fn(edit State) fails Refusal,
+  today: Day = 0,
+  prepare: fn(edit State) fails Refusal = leave_alone,
+) -> Text {
+  var before = small_panel()
+  prepare(edit before)
+  var after = copy before, tx = saved_state.fake_tx("ann", calendar.date_of(today).start_of_day())
+  change(edit after)
   saved_state.run_rules(before, after, edit tx)
-  tx.broken_rule is none
+  tx.broken_rule?.text() else ""
 }
 
+fn leave_alone(edit _state: State) {}
+
+fn edit_ann(edit state: State, change: fn(edit Household) fails Refusal) {
+  expect state.households.update("ann", change)
+}
+
+const keeps_past = "a household keeps its past, and its stays' terms"
+const single = Profile { ..a_couple, size: 1 }
+
 test "a household keeps its stays, and their terms" {
-  expect is_allowed(_ => {})
-  expect not is_allowed(state => state.households.remove("ann"))
-  expect not is_allowed(state => state.households.put("ann", Household(0, 0, a_couple)))
-  expect not is_allowed(state => state.households.put("ann", member(0, Policy { rest_days: 1 })))
+  expect broken_rule(_ => {}) == ""
+  expect broken_rule(state => state.households.remove("ann")) == keeps_past
+  for other in [
+    Household(0, 0, a_couple),
+    member(0, Policy { rest_days: 1 }),
+    member(0, Policy { max_stay_days: 731 }),
+  ] {
+    expect broken_rule(state => state.households.put("ann", other)) == keeps_past
+  }
+}
+
+test "an action can be dated today, and not yesterday" {
+  (action, day) = (each("withdraw", "retire", "pause", "resume", "move"), each(39, 40))
+  broken = broken_rule(
+    state => edit_ann(edit state, ann => match action {
+      "withdraw" => ann.withdraw(day)
+      "retire" => ann.plan_retirement(day, day)
+      "pause" => ann.pause(day, none)
+      "resume" => ann.resume(day)
+      else => ann.set_profile(day, single)
+    }),
+    today: 40,
+    prepare: state => if action == "resume" { edit_ann(edit state, ann => ann.pause(5, none)) },
+  )
+
+  expect broken == if day == 40 { "" } else { keeps_past }
+}
+
+test "a stay that has ended can't be lengthened, or given another ending" {
+  cancel =
+    broken_rule(state => _ = state.households.update("bo", bo => bo.cancel_retirement(9)), 10)
+  expect cancel == keeps_past
+
+  // This would give the month's one early retirement back.
+  var withdrawn = member(1, Policy {})
+  withdrawn.withdraw(10)
+  expect broken_rule(state => state.households.put("bo", withdrawn), today: 9) == ""
+  expect broken_rule(state => state.households.put("bo", withdrawn), today: 10) == keeps_past
+}
+
+test "a stay begins today, on the terms in force" {
+  (day, policy) = each(
+    (2_000, Policy {}),
+    (1_999, Policy {}),
+    (2_001, Policy {}),
+    (2_000, Policy { max_stay_days: 731 }),
+    (2_000, Policy { rest_days: 364 }),
+  )
+
+  broken = broken_rule(state => edit_ann(edit state, ann => join(edit ann, day, policy)), 2_000)
+  is_fair = day == 2_000 and policy == Policy {}
+  expect broken == if is_fair { "" } else { "a stay begins today, on the terms in force" }
+}
+
+test "a new household can't bring a past with it" {
+  broken = broken_rule(
+    state => state.households.insert("ann", member(0, Policy {})),
+    today: 1,
+    prepare: state => state.households.remove("ann"),
+  )
+
+  expect broken == "a stay begins today, on the terms in force"
 }
 
 test "only a household sets its profile or joins the panel" {
-  single = Profile { ..a_couple, size: 1 }
-  expect is_allowed(state => {
-    _ = state.households.update("ann", it => it.set_profile(0, single))
-  })
-
-  expect not is_allowed(state => {
-    _ = state.households.update("bo", it => it.set_profile(0, single))
-  })
-
-  expect not is_allowed(state => {
-    _ = state.households.update("bo", household => {
-      household.invite(999, Policy {})
-      household.accept(999, Policy {})
-    })
-  })
+  rule = "only a household sets its profile or joins the panel"
+  expect broken_rule(state => edit_ann(edit state, ann => ann.set_profile(0, single))) == ""
+  expect broken_rule(state => _ = state.households.update("bo", bo => bo.set_profile(0, single)))
+    == rule
+  expect broken_rule(
+    state => _ = state.households.update("bo", bo => join(edit bo, 999, Policy {})),
+    999,
+  ) == rule
 }
 
 test "no retirement takes a month past the turnover limit" {
-  expect not is_allowed(state => retire(edit state, "ann", 30))
-  expect is_allowed(state => retire(edit state, "ann", 31))
+  rule = "no retirement takes a month past the turnover limit"
+  expect broken_rule(state => retire(edit state, "ann", 30)) == rule
+  expect broken_rule(state => retire(edit state, "ann", 31)) == ""
 }
 
 test "the turnover limit isn't lowered below what's planned" {
-  expect not is_allowed(state => { state.policy.monthly_turnover_limit = 0 })
+  rule = "the turnover limit isn't lowered below what's planned"
+  expect broken_rule(state => { state.policy.monthly_turnover_limit = 0 }) == rule
 }
 
 test "a household that's retired twice in a month counts twice" {

@@ -55,6 +55,23 @@ pub fn Stay.pause_until(edit self, today: Day, until: Day) {
   if today < until { @pauses.push(Pause { from: today, until }) }
 }
 
+// Whether it's the same stay as `earlier`, and differs only in what was still to come on `today`.
+// One that had ended keeps its end, and so its rest.
+pub fn Stay.continues(self, earlier: Stay, today: Day) -> Bool {
+  has_same_terms =
+    @start == earlier.start and @term_days == earlier.term_days and @rest_days == earlier.rest_days
+  has_fair_end = if earlier.end <= today {
+    @end == earlier.end and @ending == earlier.ending
+  } else {
+    today <= @end
+  }
+
+  has_same_terms
+    and has_fair_end
+    and (@pauses == earlier.pauses
+      or every day in @start..today { @is_paused_on(day) == earlier.is_paused_on(day) })
+}
+
 // The last day that the term allows is the one before this.
 pub fn Stay.term_end(self) -> Int { @start + @term_days }
 

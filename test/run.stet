@@ -9,46 +9,72 @@ import unix
 import web
 import server/members
 import server/rules
-import server/saved_state
+import server/saved_state { Tx }
 import /src/accounts { max_accounts }
-import /src/calendar { Day }
 import /src/household { Household }
 import /src/panel { max_round }
-import /src/policy { Policy }
 import /src/profile { Profile }
-import /src/state { database }
+import /src/state { database, State }
 
 const region_count = 1_000
 const batch_size = 2_000
 
-// It has served two stays, and every other one is now serving a third.
-fn veteran(n: Int, today: Day) -> Household {
-  region = "r{n / 2 % region_count}"
-  profile = Profile { region, size: 1 + n % 7, birth_year: 1930 + n % 71 }
-  var household = Household(today - 4_000, n, profile)
-  for days_ago in [4_000, 2_000, n % 700].first_items(3 - n % 2) {
-    household.invite(today - days_ago, Policy {})
-    household.accept(today - days_ago, Policy {})
-  }
+// The store's rules don't let a stay be backdated, so the households' history is written under a
+// clock that has been set back.
+data EarlierClock { days_ago: Int }
 
-  household
+EarlierClock is Clock {
+  fn now(self) -> Moment { Clock.now() - 24h * @days_ago }
+  forward monotonic, monotonic_micros
 }
 
-// Signing up so many would take hours, so they're written straight to the store. Its rules only
-// let a household be added in a change of its own.
-fn add_households() {
-  opened = database.open()
-  operator = opened.operator()
-  with saved_state.Store = take opened {
-    for first in 0..max_accounts by batch_size {
-      ids = database.change(rules.no_caller(), (_, tx) => List.filled_by(batch_size, i => {
-        members.add_account(edit tx, "home{first + i}", members.no_password(), database).id
-      }))
+// Each household has served two stays, and every other one is now serving a third. Returns how many
+// days ago each of them began.
+fn stays_of(n: Int) -> List<Int> { copy [4_000, 2_000, n % 700].first_items(3 - n % 2) }
 
-      _ = tasks.map_index(batch_size, i => database.change(rules.no_caller(), (state, tx) => {
-        tx.act_for(operator, ids[i])
-        state.households.insert(ids[i], veteran(first + i, state.today(tx.now)))
-      }))
+// Has household `n` join the panel today, and registers it first if it's new.
+fn join(edit state: State, tx: Tx, n: Int) {
+  today = state.today(tx.now)
+  region = "r{n / 2 % region_count}"
+  profile = Profile { region, size: 1 + n % 7, birth_year: 1930 + n % 71 }
+  var household = state.households.get(tx.user_id) else Household(today, n, profile)
+  household.invite(today, state.policy)
+  household.accept(today, state.policy)
+  state.households.put(tx.user_id, household)
+}
+
+// Signing up so many would take hours, so they're written straight to the store.
+fn add_accounts() -> List<Text> {
+  var ids = List<Text>()
+  for first in 0..max_accounts by batch_size {
+    ids += database.change(rules.no_caller(), (_, tx) => List.filled_by(batch_size, i => {
+      members.add_account(edit tx, "home{first + i}", members.no_password(), database).id
+    }))
+  }
+
+  ids
+}
+
+// The store's rules only let a household join in a change of its own.
+fn add_households() {
+  var joining = Map<Int, List<Int>>()
+  for n in 0..max_accounts {
+    for days_ago in stays_of(n) { joining.get_or_insert(days_ago, []).push(n) }
+  }
+
+  var opened = database.open(), ids = List<Text>()
+  operator = opened.operator()
+  for days_ago in joining.keys().sorted().reversed() {
+    with Clock = EarlierClock { days_ago } {
+      with saved_state.Store = edit opened {
+        if ids.is_empty() { ids = add_accounts() }
+        for batch in joining[days_ago].chunks(batch_size) {
+          _ = tasks.map_index(batch.size, i => database.change(rules.no_caller(), (state, tx) => {
+            tx.act_for(operator, ids[batch[i]])
+            join(edit state, tx, batch[i])
+          }))
+        }
+      }
     }
   }
 }
