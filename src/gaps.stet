@@ -8,10 +8,40 @@ pub type Gaps { by_group: Map<Group, Int> }
 
 // The gaps of an empty panel.
 pub fn Gaps.new(targets: Targets) -> Gaps {
+  claim every group: Group { result.of(group) == targets.of(group) }
+
   var by_group = Map<Group, Int>()
-  for region, wanted in targets.regions { by_group[:region(region)] = wanted }
-  for band, wanted in targets.sizes { by_group[:size(band)] = wanted }
-  for band, wanted in targets.ages { by_group[:age(band)] = wanted }
+  for region, wanted in targets.regions {
+    invariant every group: Group {
+      (by_group.get(group) else 0)
+        == if group is :region(it) and not _rest.has(it) { targets.of(group) } else { 0 }
+    }
+
+    by_group[:region(region)] = wanted
+  }
+
+  for band, wanted in targets.sizes {
+    invariant every group: Group {
+      (by_group.get(group) else 0)
+        == if group is :age(_) or (group is :size(it) and _rest.has(it)) {
+          0
+        } else {
+          targets.of(group)
+        }
+    }
+
+    by_group[:size(band)] = wanted
+  }
+
+  for band, wanted in targets.ages {
+    invariant every group: Group {
+      (by_group.get(group) else 0)
+        == if group is :age(it) and _rest.has(it) { 0 } else { targets.of(group) }
+    }
+
+    by_group[:age(band)] = wanted
+  }
+
   Gaps { by_group }
 }
 
@@ -23,6 +53,7 @@ pub fn Gaps.groups(self) -> List<Group> { @by_group.keys() }
 // The total of all the shortages. A surplus in one group doesn't make up for a shortage in another.
 pub fn Gaps.shortfall(self) -> Int {
   claim result == @exact_shortfall()
+  claim result > 0 or every group: Group { @of(group) <= 0 }
 
   @by_group.values().sum(gap => max(gap, 0))
 }

@@ -2,7 +2,8 @@
 import server/saved_state { Tx }
 import ./calendar { Day }
 import ./gaps { Gaps }
-import ./profile { Traits }
+import ./household { Household }
+import ./profile { Group, Traits }
 import ./selection
 import ./state { State }
 
@@ -14,18 +15,67 @@ pub const max_round = 5_000
 pub data Balance { counted_on: Day, members_only: Gaps, with_offers: Gaps }
 
 pub fn balance(state: State, today: Day) -> Balance {
+  claim result.counted_on == today + state.policy.lookahead_days
+  claim every group: Group {
+    result.members_only.of(group)
+      == state.targets.of(group) - members_in(state.households.contents(), result.counted_on, group)
+  }
+
+  claim every group: Group {
+    result.with_offers.of(group)
+      == result.members_only.of(group)
+        - offers_in(state.households.contents(), today, result.counted_on, group)
+  }
+
   counted_on = today + state.policy.lookahead_days
   year = calendar.date_of(counted_on).year
   var members_only = Gaps(state.targets), offers = List<Traits>()
+  spec rows = state.households.contents()
+  spec var left = rows
   for row in state.households.all() {
+    invariant every id: Text { identical(left.get(id), _rest.rows_left().get(id)) }
+    invariant every group: Group {
+      members_only.of(group)
+        == state.targets.of(group)
+          - members_in(rows, counted_on, group)
+          + members_in(left, counted_on, group)
+    }
+
+    invariant every group: Group {
+      offers.count(traits => traits.is_in(group))
+        == offers_in(rows, today, counted_on, group) - offers_in(left, today, counted_on, group)
+    }
+
     household = row.value()
     if household.is_member_on(counted_on) { members_only.add(household.profile.traits_in(year)) }
     if household.has_offer(today) { offers.push(household.profile.traits_in(year)) }
+    spec left = left.without(row.key())
   }
 
   var with_offers = copy members_only
-  for traits in offers { with_offers.add(traits) }
+  for done, traits in offers {
+    invariant every group: Group {
+      with_offers.of(group) == members_only.of(group) - offers[..done].count(it => it.is_in(group))
+    }
+
+    with_offers.add(traits)
+  }
+
   Balance { counted_on, members_only, with_offers }
+}
+
+spec fn members_in(rows: SpecMap<Text, Household>, day: Day, group: Group) -> Int {
+  rows.entry_list()
+    .count(row => row.value.is_member_on(day) and traits_on(row.value, day).is_in(group))
+}
+
+spec fn offers_in(rows: SpecMap<Text, Household>, today: Day, day: Day, group: Group) -> Int {
+  rows.entry_list()
+    .count(row => row.value.has_offer(today) and traits_on(row.value, day).is_in(group))
+}
+
+spec fn traits_on(household: Household, day: Day) -> Traits {
+  household.profile.traits_in(calendar.date_of(day).year)
 }
 
 data Candidate { id: Text, place_in_line: (Int, Int), traits: Traits }

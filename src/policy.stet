@@ -1,6 +1,6 @@
 // What managers set.
 import json { Json }
-import ./profile { AgeBand, Region, SizeBand }
+import ./profile { AgeBand, Group, Region, SizeBand }
 
 // A century is far more than any panel needs.
 pub type Days = Int where 1 <= it <= 36_500
@@ -32,3 +32,11 @@ pub data Targets {
 }
 
 pub Targets is Json
+
+pub spec fn Targets.of(self, group: Group) -> Int {
+  match group {
+    :region(region) => @regions.get(region) else 0
+    :size(band) => @sizes.get(band) else 0
+    :age(band) => @ages.get(band) else 0
+  }
+}
