@@ -84,6 +84,9 @@ pub fn Household.available_on(self) -> Int {
   if @stays.last() is some(stay) { max(stay.rested_on(), @waits_until) } else { @waits_until }
 }
 
+// Of two households that would help as much, the one with the lower place is invited.
+pub fn Household.place_in_line(self) -> (Int, Int) { (@available_on(), @number) }
+
 pub fn Household.is_eligible(self, today: Day) -> Bool {
   not @has_withdrawn and @has_rested(today) and @waits_until <= today and not @has_offer(today)
 }
@@ -114,6 +117,7 @@ pub fn Household.set_profile(edit self, today: Day, take profile: Profile) {
 
 pub fn Household.invite(edit self, today: Day, policy: Policy) {
   claim succeeds == (old self).is_eligible(today)
+  claim @differs_only_in_offer(old self) and (fails or @has_offer(today))
   claim @has_same_past(old self, today)
 
   // An offer never goes to a household that has withdrawn, is on the panel or is resting.
@@ -241,6 +245,10 @@ pub proof fn newcomer_has_no_past(household: Household, today: Day, policy: Poli
   require household.joins_on(today, policy, 0)
 
   claim every day: Day { day >= today or not household.is_member_on(day) }
+}
+
+pub spec fn Household.differs_only_in_offer(self, earlier: Household) -> Bool {
+  identical(self, Household { ..earlier, answer_by: @answer_by, waits_until: @waits_until })
 }
 
 // Analysts see the same for each day before today.

@@ -44,7 +44,7 @@ pub fn choose(gaps: Gaps, pool: [Traits], limit: Size) -> List<Int> {
 }
 
 // `pick` is new and helps, nobody else who's left would help more, and nobody before it as much.
-spec fn is_best(gaps: Gaps, pool: [Traits], earlier: [Int], pick: Int) -> Bool {
+pub spec fn is_best(gaps: Gaps, pool: [Traits], earlier: [Int], pick: Int) -> Bool {
   gain = gain_after(gaps, pool, earlier, pick)
   0 <= pick < pool.size and not earlier.has(pick) and gain > 0 and every other in 0..pool.size {
     earlier.has(other)
@@ -54,13 +54,13 @@ spec fn is_best(gaps: Gaps, pool: [Traits], earlier: [Int], pick: Int) -> Bool {
 }
 
 // How many shortages the household at `at` would fill, once the `chosen` ones are counted.
-spec fn gain_after(gaps: Gaps, pool: [Traits], chosen: [Int], at: Int) -> Int {
+pub spec fn gain_after(gaps: Gaps, pool: [Traits], chosen: [Int], at: Int) -> Int {
   traits = pool.get(at) else return 0
   (if gap_after(gaps, pool, chosen, :region(traits.region)) > 0 { 1 } else { 0 })
     + (if gap_after(gaps, pool, chosen, :size(traits.size)) > 0 { 1 } else { 0 })
     + (if gap_after(gaps, pool, chosen, :age(traits.age)) > 0 { 1 } else { 0 })
 }
 
-spec fn gap_after(gaps: Gaps, pool: [Traits], chosen: [Int], group: Group) -> Int {
+pub spec fn gap_after(gaps: Gaps, pool: [Traits], chosen: [Int], group: Group) -> Int {
   gaps.of(group) - chosen.count(at => pool.get(at) is some(traits) and traits.is_in(group))
 }
