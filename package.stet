@@ -8,3 +8,4 @@ limits src/main.stet
   may edit ($DATA or data) including $MORE_DATA
   // So every offer comes from a round, whose choices are proved. test/run.stet writes sample data.
   only src/panel, test/run may use src/household.Household.invite
+  nobody may use saved_state.Tx.skip_proof

@@ -199,10 +199,17 @@ pub fn Household.volunteer(edit self, today: Day) {
 
 // The first day off the panel of each early retirement, whether it's past or planned.
 pub fn Household.retirement_days(self) -> List<Day> {
+  claim every day: Day { result.has(day) == @is_retired_on(day) }
+
   @stays.filter_map(stay => if stay.ending is :retired { some(stay.end) } else { none })
 }
 
+pub spec fn Household.is_retired_on(self, day: Int) -> Bool {
+  any stay in @stays { stay.ending is :retired and stay.end == day }
+}
+
 pub fn Household.plan_retirement(edit self, today: Day, day: Day) {
+  claim if succeeds and day == today { @is_just_retired(old self, today) }
   claim @has_same_past(old self, today)
 
   term_end = @current_stay(today)?.term_end() else fail Refusal.not_on_panel
@@ -249,6 +256,18 @@ pub proof fn newcomer_has_no_past(household: Household, today: Day, policy: Poli
 
 pub spec fn Household.differs_only_in_offer(self, earlier: Household) -> Bool {
   identical(self, Household { ..earlier, answer_by: @answer_by, waits_until: @waits_until })
+}
+
+// It's `earlier`, but its stay has been ended today by an early retirement.
+pub spec fn Household.is_just_retired(self, earlier: Household, today: Day) -> Bool {
+  identical(self, Household { ..earlier, stays: @stays })
+    and @stays.size == earlier.stays.size
+    and @has_stays_of(earlier, today)
+    and @current_stay(today) is none
+    and @is_retired_on(today)
+    and every day: Day {
+      day == today or not @is_retired_on(day) or earlier.is_retired_on(day)
+    }
 }
 
 // Analysts see the same for each day before today.

@@ -1,4 +1,6 @@
 // The stored data, and the rules that every change to it has to pass.
+part retirement_counts, proofs/state
+
 import time { YearMonth }
 import server/saved_state { Tx }
 import server/store
@@ -11,7 +13,20 @@ pub data HouseholdIndexes { retires_on: store.Index<Day> }
 
 pub HouseholdIndexes is store.Indexes<Text, Household> {
   fn add_keys(edit self, _id: Text, household: Household) {
-    for day in household.retirement_days() { @retires_on.add(day) }
+    claim never panics
+    claim terminates
+    claim every day: Day {
+      @retires_on.has(day) == ((old @retires_on).has(day) or household.is_retired_on(day))
+    }
+
+    days = household.retirement_days()
+    for done, day in days {
+      invariant every other: Day {
+        @retires_on.has(other) == ((old @retires_on).has(other) or days[..done].has(other))
+      }
+
+      @retires_on.add(day)
+    }
   }
 }
 
@@ -31,25 +46,6 @@ pub const database = saved_state.Database<State>.new()
 
 // The panel's date. It doesn't go back if the clock does, since that would reopen a finished day.
 pub fn State.today(self, now: Moment) -> Day { max(calendar.day_of(now), @last_change_on) }
-
-// The early retirements in that month, whether they're past or planned.
-pub fn State.retirements_in(self, month: YearMonth) -> Int {
-  (first, last) = (month.first_day().day_number(), month.last_day().day_number())
-  @households.all_by(it => it.retires_on).from(first).through(last).count()
-}
-
-// Whether this month and every later one are within the turnover limit.
-pub fn State.fits_turnover_limit(self, today: Day) -> Bool {
-  this_month = calendar.month_of(today)
-  var months = Set<YearMonth>()
-  for row in @households.all_by(it => it.retires_on).from(this_month.first_day().day_number()) {
-    for day in row.value().retirement_days() { months.add(calendar.month_of(day)) }
-  }
-
-  months.all(
-    month => month < this_month or @retirements_in(month) <= @policy.monthly_turnover_limit
-  )
-}
 
 pub State is saved_state.Stored {
   keeps_members = true
@@ -88,17 +84,21 @@ pub State is saved_state.Stored {
     tx.guard_rule("only a household sets its profile or joins the panel", speaks_for_itself)
 
     limit = policy.monthly_turnover_limit
-    within_limit = households.all_changes(before.households, (_, old_row, new_row) => {
-      known = old_row?.retirement_days() else []
-      (new_row?.retirement_days() else []).all(day => {
-        known.has(day) or after.retirements_in(calendar.month_of(day)) <= limit
-      })
-    })
-
+    within_limit =
+      after.months_with_new_retirements(before).all(month => after.retirements_in(month) <= limit)
     tx.guard_rule("no retirement takes a month past the turnover limit", within_limit)
 
     limit_covers_plans =
       limit >= before.policy.monthly_turnover_limit or after.fits_turnover_limit(today)
     tx.guard_rule("the turnover limit isn't lowered below what's planned", limit_covers_plans)
+
+    // Those two guard each change as it's made. This proves that no route or job can take this
+    // month or a later one past the limit, starting from `new_state_is_within_limit`.
+    if not tx.skips_proof {
+      proof keeps_limit(before, after, today)
+      proved require if before.is_within_limit(before.last_change_on) {
+        after.is_within_limit(after.last_change_on)
+      }
+    }
   }
 }

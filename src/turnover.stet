@@ -5,15 +5,20 @@ import ./calendar { Day }
 import ./gaps { Gaps }
 import ./profile { Traits }
 import ./refusals { Refusal }
-import ./state { State }
+import ./state { State, count_after_round }
 
 // `day` is the household's first day off the panel, and the retirement counts in that day's month.
 // This replaces any retirement that was planned for it.
 pub fn plan(edit state: State, id: Str, today: Day, day: Day) {
+  retire(edit state, id, today, day)
+  if room_in(state, calendar.month_of(day)) < 0 { fail Refusal.over_turnover_limit.to_error() }
+}
+
+// This leaves the turnover limit to its caller.
+fn retire(edit state: State, id: Str, today: Day, day: Day) {
   var household = error.found(state.households.get(id))
   household.plan_retirement(today, day) catch refusal { fail refusal.to_error() }
   state.households.put(id, household)
-  if room_in(state, calendar.month_of(day)) < 0 { fail Refusal.over_turnover_limit.to_error() }
 }
 
 pub fn cancel(edit state: State, id: Str, today: Day) {
@@ -28,6 +33,11 @@ data Member { id: Text, seniority: (Day, Int), traits: Traits, later_traits: Tra
 // Retires, from today, the longest-serving members whom none of their groups needs. Returns their
 // ids. Offers aren't counted, since they may be declined, and nor are members who are about to go.
 pub fn retire_surplus(edit state: State, today: Day, limit: Size) -> List<Text> {
+  claim if succeeds { retires_just(result, state, old state, today) }
+  claim if succeeds and not result.is_empty() {
+    state.retired_in(calendar.month_of(today)) <= state.policy.monthly_turnover_limit
+  }
+
   later = today + state.policy.lookahead_days
   (year, later_year) = (calendar.date_of(today).year, calendar.date_of(later).year)
   var gaps = Gaps(state.targets), later_gaps = Gaps(state.targets), members = List<Member>()
@@ -53,16 +63,32 @@ pub fn retire_surplus(edit state: State, today: Day, limit: Size) -> List<Text> 
   room = min(limit, room_in(state, calendar.month_of(today)))
   var retired = List<Text>()
   for member in members {
+    invariant retires_just(retired, state, old state, today) and retired.size <= max(room, 0)
+
     if retired.size >= room { break }
     if gaps.can_spare(member.traits) and later_gaps.can_spare(member.later_traits) {
       gaps.remove(member.traits)
       later_gaps.remove(member.later_traits)
-      plan(edit state, member.id, today, today)
+      retire(edit state, member.id, today, today)
       retired.push(member.id)
     }
   }
 
+  proof count_after_round(old state, state, retired, today)
   retired
+}
+
+// Those households leave today, and no other is changed.
+spec fn retires_just(ids: [Text], after: State, before: State, today: Day) -> Bool {
+  every id: Text {
+    if ids.has(id) {
+      after.households.row(id) is some(household)
+        and before.households.row(id) is some(earlier)
+        and household.is_just_retired(earlier, today)
+    } else {
+      identical(after.households.row(id), before.households.row(id))
+    }
+  }
 }
 
 fn room_in(state: State, month: YearMonth) -> Int {
