@@ -57,8 +57,12 @@ pub State is saved_state.Stored {
 
   fn rules(before: State, after: State, edit tx: Tx) {
     // A new table won't compile until it's listed here.
-    State { households, policy, targets: _, last_change_on: _ } = after
+    State { households, policy, targets: _, last_change_on } = after
     today = before.today(tx.now)
+
+    date_is_today = last_change_on == today and today >= before.last_change_on
+    kept_date = tx.keeps_rule("the panel's date never goes back", date_is_today)
+    proved require kept_date
 
     // A stay that was dropped, ended sooner or given other terms would take its rest with it.
     keeps_past = households.all_changes(before.households, (_, old_row, new_row) => {
@@ -68,20 +72,34 @@ pub State is saved_state.Stored {
           and row.has_profiles_of(earlier, today))
     })
 
-    tx.guard_rule("a household keeps its past, and its stays' terms", keeps_past)
+    kept_past = tx.keeps_rule("a household keeps its past, and its stays' terms", keeps_past)
+    proved require kept_past
 
     joins_today = households.all_changes(before.households, (_, old_row, new_row) => {
       new_row is not some(row) or row.joins_on(today, before.policy, old_row?.stays.size else 0)
     })
 
-    tx.guard_rule("a stay begins today, on the terms in force", joins_today)
+    kept_joins_today = tx.keeps_rule("a stay begins today, on the terms in force", joins_today)
+    proved require kept_joins_today
+
+    offers_are_due = households.all_changes(before.households, (_, old_row, new_row) => {
+      new_row?.answer_by is none
+        or new_row?.answer_by == old_row?.answer_by
+        or old_row?.is_eligible(today) == true
+    })
+
+    kept_offers =
+      tx.keeps_rule("an offer goes to a household that's eligible today", offers_are_due)
+    proved require kept_offers
 
     speaks_for_itself = households.all_changes(before.households, (id, old_row, new_row) => {
       id == tx.user_id
         or (old_row?.profile == new_row?.profile and old_row?.stays.size == new_row?.stays.size)
     })
 
-    tx.guard_rule("only a household sets its profile or joins the panel", speaks_for_itself)
+    kept_speaks_for_itself =
+      tx.keeps_rule("only a household sets its profile or joins the panel", speaks_for_itself)
+    proved require kept_speaks_for_itself
 
     limit = policy.monthly_turnover_limit
     within_limit =

@@ -117,6 +117,25 @@ test "a new household can't bring a past with it" {
   expect broken == "a stay begins today, on the terms in force"
 }
 
+test "an offer goes to a household that's eligible today" {
+  // Ann's rest ends on day 1,095.
+  today = each(1_094, 1_095)
+  broken = broken_rule(state => edit_ann(edit state, ann => ann.invite(1_095, Policy {})), today)
+  expect broken
+    == if today == 1_095 { "" } else { "an offer goes to a household that's eligible today" }
+}
+
+test "a clock that's set back doesn't let an action be dated earlier" {
+  day = each(39, 40)
+  broken = broken_rule(
+    state => edit_ann(edit state, ann => ann.withdraw(day)),
+    today: 39,
+    prepare: state => { state.last_change_on = 40 },
+  )
+
+  expect broken == if day == 40 { "" } else { keeps_past }
+}
+
 test "only a household sets its profile or joins the panel" {
   rule = "only a household sets its profile or joins the panel"
   expect broken_rule(state => edit_ann(edit state, ann => ann.set_profile(0, single))) == ""
