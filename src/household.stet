@@ -66,6 +66,16 @@ pub fn Household.has_profiles_of(self, earlier: Household, today: Day) -> Bool {
     }
 }
 
+// Whether it has made no choice since `earlier`: its profile is the same, and it hasn't answered an
+// offer, paused, resumed, withdrawn or volunteered.
+pub fn Household.has_choices_of(self, earlier: Household) -> Bool {
+  @profile == earlier.profile
+    and @has_withdrawn == earlier.has_withdrawn
+    and (@answer_by is not none or earlier.answer_by is none)
+    and @stays.size == earlier.stays.size
+    and every at in 0..@stays.size { @stays[at].has_choices_of(earlier.stays[at]) }
+}
+
 // Whether each stay after the first `known` ones begins today, on the policy's terms.
 pub fn Household.joins_on(self, today: Day, policy: Policy, known: Size) -> Bool {
   every at in known..@stays.size {
@@ -261,7 +271,7 @@ pub spec fn Household.differs_only_in_offer(self, earlier: Household) -> Bool {
 // It's `earlier`, but its stay has been ended today by an early retirement.
 pub spec fn Household.is_just_retired(self, earlier: Household, today: Day) -> Bool {
   identical(self, Household { ..earlier, stays: @stays })
-    and @stays.size == earlier.stays.size
+    and @has_choices_of(earlier)
     and @has_stays_of(earlier, today)
     and @current_stay(today) is none
     and @is_retired_on(today)

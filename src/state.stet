@@ -94,11 +94,10 @@ pub State is saved_state.Stored {
 
     speaks_for_itself = households.all_changes(before.households, (id, old_row, new_row) => {
       id == tx.user_id
-        or (old_row?.profile == new_row?.profile and old_row?.stays.size == new_row?.stays.size)
+        or (old_row is some(earlier) and new_row is some(row) and row.has_choices_of(earlier))
     })
 
-    kept_speaks_for_itself =
-      tx.keeps_rule("only a household sets its profile or joins the panel", speaks_for_itself)
+    kept_speaks_for_itself = tx.keeps_rule("only a household answers for itself", speaks_for_itself)
     proved require kept_speaks_for_itself
 
     limit = policy.monthly_turnover_limit

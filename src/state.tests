@@ -28,8 +28,8 @@ fn retire(edit state: State, id: Str, day: Day) {
   _ = state.households.update(id, household => household.plan_retirement(0, day))
 }
 
-// Ann edits the small panel, and then makes a change on the day `today`. Returns the rule that the
-// change breaks, or "" if it breaks none.
+// Ann makes a change to the small panel on the day `today`, once `prepare` has edited it. Returns
+// the rule that her change breaks, or "" if it breaks none.
 fn broken_rule(
   change: fn(edit State) fails Refusal,
   today: Day = 0,
@@ -45,8 +45,8 @@ fn broken_rule(
 
 fn leave_alone(edit _state: State) {}
 
-fn edit_ann(edit state: State, change: fn(edit Household) fails Refusal) {
-  expect state.households.update("ann", change)
+fn edit_household(edit state: State, id: Str, change: fn(edit Household) fails Refusal) {
+  expect state.households.update(id, change)
 }
 
 const keeps_past = "a household keeps its past, and its stays' terms"
@@ -67,7 +67,7 @@ test "a household keeps its stays, and their terms" {
 test "an action can be dated today, and not yesterday" {
   (action, day) = (each("withdraw", "retire", "pause", "resume", "move"), each(39, 40))
   broken = broken_rule(
-    state => edit_ann(edit state, ann => match action {
+    state => edit_household(edit state, "ann", ann => match action {
       "withdraw" => ann.withdraw(day)
       "retire" => ann.plan_retirement(day, day)
       "pause" => ann.pause(day, none)
@@ -75,22 +75,30 @@ test "an action can be dated today, and not yesterday" {
       else => ann.set_profile(day, single)
     }),
     today: 40,
-    prepare: state => if action == "resume" { edit_ann(edit state, ann => ann.pause(5, none)) },
+    prepare: state => if action == "resume" {
+      edit_household(edit state, "ann", ann => ann.pause(5, none))
+    },
   )
 
   expect broken == if day == 40 { "" } else { keeps_past }
 }
 
 test "a stay that has ended can't be lengthened, or given another ending" {
-  cancel =
-    broken_rule(state => _ = state.households.update("bo", bo => bo.cancel_retirement(9)), 10)
+  cancel = broken_rule(state => edit_household(edit state, "bo", bo => bo.cancel_retirement(9)), 10)
   expect cancel == keeps_past
 
-  // This would give the month's one early retirement back.
-  var withdrawn = member(1, Policy {})
-  withdrawn.withdraw(10)
-  expect broken_rule(state => state.households.put("bo", withdrawn), today: 9) == ""
-  expect broken_rule(state => state.households.put("bo", withdrawn), today: 10) == keeps_past
+  // Once Ann has been retired, calling that a withdrawal would give the month's place back.
+  var withdrawn = member(0, Policy {})
+  withdrawn.withdraw(40)
+  for today in [39, 40] {
+    broken = broken_rule(
+      state => state.households.put("ann", withdrawn),
+      today,
+      prepare: state => retire(edit state, "ann", 40),
+    )
+
+    expect broken == if today == 39 { "" } else { keeps_past }
+  }
 }
 
 test "a stay begins today, on the terms in force" {
@@ -102,7 +110,10 @@ test "a stay begins today, on the terms in force" {
     (2_000, Policy { rest_days: 364 }),
   )
 
-  broken = broken_rule(state => edit_ann(edit state, ann => join(edit ann, day, policy)), 2_000)
+  broken = broken_rule(
+    state => edit_household(edit state, "ann", ann => join(edit ann, day, policy)),
+    2_000,
+  )
   is_fair = day == 2_000 and policy == Policy {}
   expect broken == if is_fair { "" } else { "a stay begins today, on the terms in force" }
 }
@@ -120,7 +131,10 @@ test "a new household can't bring a past with it" {
 test "an offer goes to a household that's eligible today" {
   // Ann's rest ends on day 1,095.
   today = each(1_094, 1_095)
-  broken = broken_rule(state => edit_ann(edit state, ann => ann.invite(1_095, Policy {})), today)
+  broken = broken_rule(
+    state => edit_household(edit state, "ann", ann => ann.invite(1_095, Policy {})),
+    today,
+  )
   expect broken
     == if today == 1_095 { "" } else { "an offer goes to a household that's eligible today" }
 }
@@ -128,7 +142,7 @@ test "an offer goes to a household that's eligible today" {
 test "a clock that's set back doesn't let an action be dated earlier" {
   day = each(39, 40)
   broken = broken_rule(
-    state => edit_ann(edit state, ann => ann.withdraw(day)),
+    state => edit_household(edit state, "ann", ann => ann.withdraw(day)),
     today: 39,
     prepare: state => { state.last_change_on = 40 },
   )
@@ -136,15 +150,34 @@ test "a clock that's set back doesn't let an action be dated earlier" {
   expect broken == if day == 40 { "" } else { keeps_past }
 }
 
-test "only a household sets its profile or joins the panel" {
-  rule = "only a household sets its profile or joins the panel"
-  expect broken_rule(state => edit_ann(edit state, ann => ann.set_profile(0, single))) == ""
-  expect broken_rule(state => _ = state.households.update("bo", bo => bo.set_profile(0, single)))
-    == rule
-  expect broken_rule(
-    state => _ = state.households.update("bo", bo => join(edit bo, 999, Policy {})),
-    999,
-  ) == rule
+test "only a household answers for itself" {
+  id = each("ann", "bo")
+  action = each("move", "accept", "decline", "withdraw", "volunteer", "pause", "resume")
+  broken = broken_rule(
+    state => edit_household(edit state, id, household => match action {
+      "move" => household.set_profile(2_000, single)
+      "accept" => household.accept(2_000, Policy {})
+      "decline" => household.decline(2_000, Policy {})
+      "withdraw" => household.withdraw(2_000)
+      "volunteer" => household.volunteer(2_000)
+      "pause" => household.pause(2_000, none)
+      else => household.resume(2_000)
+    }),
+    today: 2_000,
+    prepare: state => edit_household(edit state, id, household => {
+      household.invite(1_999, Policy {})
+      if action == "volunteer" { household.withdraw(1_999) }
+      if action is "pause" | "resume" { household.accept(1_999, Policy {}) }
+      if action == "resume" { household.pause(1_999, none) }
+    }),
+  )
+
+  expect broken == if id == "ann" { "" } else { "only a household answers for itself" }
+}
+
+test "nobody else can register a household" {
+  broken = broken_rule(state => state.households.insert("cy", Household(0, 2, a_couple)))
+  expect broken == "only a household answers for itself"
 }
 
 test "no retirement takes a month past the turnover limit" {

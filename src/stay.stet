@@ -72,6 +72,11 @@ pub fn Stay.continues(self, earlier: Stay, today: Day) -> Bool {
       or every day in @start..today { @is_paused_on(day) == earlier.is_paused_on(day) })
 }
 
+// Whether it has the pauses of `earlier`, and no withdrawal that's new since then.
+pub fn Stay.has_choices_of(self, earlier: Stay) -> Bool {
+  @pauses == earlier.pauses and (@ending is not :withdrew or earlier.ending is :withdrew)
+}
+
 // The last day that the term allows is the one before this.
 pub fn Stay.term_end(self) -> Int { @start + @term_days }
 
