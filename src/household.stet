@@ -144,9 +144,10 @@ pub fn Household.invite(edit self, today: Day, policy: Policy) {
 
 pub fn Household.accept(edit self, today: Day, policy: Policy) {
   claim @has_same_past(old self, today)
+  claim succeeds == (old self).has_offer(today)
+  claim if succeeds { @is_member_on(today) }
   claim if succeeds {
-    (old self).has_offer(today)
-      and @stays.last() is some(stay)
+    @stays.last() is some(stay)
       and stay.start == today
       and stay.term_days == policy.max_stay_days
       and stay.rest_days == policy.rest_days
@@ -185,9 +186,10 @@ pub fn Household.resume(edit self, today: Day) {
 
 // Leaves the panel and the pool. Nothing can refuse this.
 pub fn Household.withdraw(edit self, today: Day) {
-  // The panel's date never goes back.
+  // Every stored household meets this, since it `is_valid_on` the panel's date.
   require @stays.last() is not some(stay) or stay.start <= today
 
+  claim never panics
   claim @has_same_past(old self, today)
   claim every day: Day {
     not @has_offer(day) and not @is_eligible(day) and (day < today or not @is_member_on(day))
@@ -264,6 +266,20 @@ pub proof fn newcomer_has_no_past(household: Household, today: Day, policy: Poli
   claim every day: Day { day >= today or not household.is_member_on(day) }
 }
 
+// True of every stored household on the panel's date, and so on any later day.
+pub spec fn Household.is_valid_on(self, today: Day) -> Bool {
+  every stay in @stays {
+    stay.start <= today and (@answer_by is none or stay.rested_on() <= today)
+  }
+}
+
+// So the gaps never count one household as both a member and an offer.
+pub proof fn invitee_is_no_member(household: Household, today: Day, day: Day) {
+  require household.is_valid_on(today), today <= day
+
+  claim not (household.has_offer(today) and household.is_member_on(day))
+}
+
 pub spec fn Household.differs_only_in_offer(self, earlier: Household) -> Bool {
   identical(self, Household { ..earlier, answer_by: @answer_by, waits_until: @waits_until })
 }
@@ -272,6 +288,7 @@ pub spec fn Household.differs_only_in_offer(self, earlier: Household) -> Bool {
 pub spec fn Household.is_just_retired(self, earlier: Household, today: Day) -> Bool {
   identical(self, Household { ..earlier, stays: @stays })
     and @has_choices_of(earlier)
+    and (@is_valid_on(today) or not earlier.is_valid_on(today))
     and @has_stays_of(earlier, today)
     and @current_stay(today) is none
     and @is_retired_on(today)

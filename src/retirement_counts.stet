@@ -99,8 +99,6 @@ pub spec fn State.is_within_limit(self, today: Day) -> Bool {
   }
 }
 
-pub proof fn new_state_is_within_limit() { claim State {}.is_within_limit(State {}.last_change_on) }
-
 // These count the rows themselves, and don't rely on the index.
 pub spec fn State.retired_in(self, month: YearMonth) -> Int {
   (first, last) = (month.first_day().day_number(), month.last_day().day_number())

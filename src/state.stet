@@ -47,6 +47,17 @@ pub const database = saved_state.Database<State>.new()
 // The panel's date. It doesn't go back if the clock does, since that would reopen a finished day.
 pub fn State.today(self, now: Moment) -> Day { max(calendar.day_of(now), @last_change_on) }
 
+// No stay begins after the panel's date, and no household holds an offer before it has rested.
+spec fn State.has_valid_households(self) -> Bool {
+  every id: Text {
+    if @households.row(id) is some(household) { household.is_valid_on(@last_change_on) }
+  }
+}
+
+pub proof fn new_state_is_valid() {
+  claim State {}.has_valid_households() and State {}.is_within_limit(State {}.last_change_on)
+}
+
 pub State is saved_state.Stored {
   keeps_members = true
   keeps_jobs = true
@@ -109,13 +120,15 @@ pub State is saved_state.Stored {
       limit >= before.policy.monthly_turnover_limit or after.fits_turnover_limit(today)
     tx.guard_rule("the turnover limit isn't lowered below what's planned", limit_covers_plans)
 
-    // Those two guard each change as it's made. This proves that no route or job can take this
-    // month or a later one past the limit, starting from `new_state_is_within_limit`.
+    // The rules above are tested on each change. These two are about every row, so they're only
+    // proved: a new State meets them (`new_state_is_valid`), and every route and job keeps them.
     if not tx.skips_proof {
       proof keeps_limit(before, after, today)
       proved require if before.is_within_limit(before.last_change_on) {
         after.is_within_limit(after.last_change_on)
       }
+
+      proved require if before.has_valid_households() { after.has_valid_households() }
     }
   }
 }
