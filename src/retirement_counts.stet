@@ -24,7 +24,6 @@ fn State.retirements_on(self, day: Day) -> Int {
 
   count = @households.count_by(it => it.retires_on, day)
   spec indexed = @households.rows_with(it => it.retires_on, day)
-  prove every id: Text { indexed.has(id) == @retires(id, day) }
   proof same_ids(self, day, indexed)
   count
 }

@@ -70,28 +70,5 @@ proof fn same_gains(
   prove every at in 0..line.size { traits_of(state, today, line[at].id) == some(pool[at]) }
   prove every group: Group {
     gap_after(state, today, ids, group) == selection.gap_after(gaps, pool, chosen, group)
-  } by {
-    same_counts(state, today, pool, chosen, ids, group)
-  }
-}
-
-proof fn same_counts(
-  state: State,
-  today: Day,
-  pool: [Traits],
-  chosen: [Int],
-  ids: [Text],
-  group: Group,
-) {
-  require ids.size == chosen.size
-  require every turn in 0..chosen.size {
-    traits_of(state, today, ids[turn]) == pool.get(chosen[turn])
-  }
-
-  claim ids.count(id => traits_of(state, today, id) is some(traits) and traits.is_in(group))
-    == chosen.count(at => pool.get(at) is some(traits) and traits.is_in(group))
-
-  if ids.size > 0 {
-    same_counts(state, today, pool, chosen[..ids.size - 1], ids[..ids.size - 1], group)
   }
 }

@@ -31,10 +31,7 @@ proof fn quiet_month(state: State, month: YearMonth, this_month: YearMonth, busy
   if month >= this_month and not busy.has(month) {
     spec first = month.first_day().day_number()
     spec last = month.last_day().day_number()
-    prove first >= this_month.first_day().day_number()
-    prove every day in first..last + 1 { state.retired_on(day) == 0 } by {
-      days_of_month(month, day)
-    }
+    prove every day in first..last + 1 { state.retired_on(day) == 0 }
   }
 }
 
@@ -58,10 +55,6 @@ proof fn keeps_limit(before: State, after: State, today: Day) {
       or after.retired_in(month) <= before.retired_in(month)
   } by {
     no_more_in(before, after, month)
-  }
-
-  prove if before.last_change_on <= today {
-    calendar.month_of(before.last_change_on) <= calendar.month_of(today)
   }
 }
 
@@ -95,8 +88,6 @@ proof fn no_more_in(before: State, after: State, month: YearMonth) {
       days_of_month(month, day)
       no_more_on(before, after, day)
     }
-
-    sum_le(range_list(first, last + 1), day => after.retired_on(day), day => before.retired_on(day))
   }
 }
 
