@@ -66,24 +66,41 @@ offer counts as a filled place.
 
 ## What's checked
 
-**Proved**
-- No stay is longer than the term that it began with, and a household is only a member during a stay.
-- No stay begins before the rest that follows an earlier one is over. A household that's on the
-  panel, is resting or has withdrawn gets no offer.
-- Given the eligible households and each group's gap, every pick of a round reduces the shortfall as
-  much as any that's left could, and a tie goes to the first in line. A round only stops at its limit,
-  or when nobody would help. Finding those households, putting them in line and counting the gaps
-  are only tested.
-- A withdrawal leaves the household with no offer, out of the pool, and out of the membership of that
-  day and every later one. That the route never refuses it is only tested.
-- No action on a household changes its membership or its profile for a day before the one on which
-  it's taken. That the service's date never goes back is only tested.
+**Proved,** for every route and the hourly round, taking the store's own code on trust
+- *Terms.* A stay begins on the day that it's saved, with the term and the rest that are in force,
+  and keeps them. No stay is longer than its term, and a household is only a member during a stay.
+- *Rests.* No stay begins before the rest that follows an earlier one is over, and a stay's end is
+  never moved to a day that has passed. A household that's on the panel, is resting or has withdrawn
+  gets no offer. Accepting an open offer makes a household a member that day.
+- *Invitations.* Every offer comes from a round. Each group's gap is its target, less each member and
+  each open offer once, and no household is both. Every pick of a round fills as many shortages as
+  any eligible household that's left could, and a tie goes to the first in line. A round only stops at
+  its limit, or when nobody would help. The picks get offers, and no other household is changed.
+  The claims share the code's own tests of one household: whether it's eligible or a member, which
+  groups it's in, and its place in line. Beyond the two points above, those are only tested.
+- *Turnover.* Neither this month nor a later one ever has more early retirements than the limit, even
+  when the limit is lowered. That a retirement is accepted when its month has room is only tested.
+- *Leaving.* Withdrawing can't fail for any stored household. It leaves the household with no offer,
+  out of the pool, and out of the membership of that day and every later one. That the route saves
+  it, even when the disk is full, is only tested. Running short of memory isn't tested.
+- *The past.* The service's date never goes back, and no change alters who was a member on an earlier
+  day, or a member's profile on that day. That the date follows the clock, and that
+  `GET /membership` reports what's stored, are only tested.
+- *Answering for oneself.* Only a household itself registers, sets its profile, accepts, declines,
+  pauses, resumes, withdraws or volunteers. That signing in finds the right one is only tested.
 
-**Checked on every change,** which isn't saved if it breaks one
-- Early retirements stay within the monthly turnover limit, even when the limit is lowered.
-- A household's stays are never dropped or given other terms.
-- Only a household itself sets its profile or joins the panel.
+The proofs that are about all rows at once start from an empty store: the turnover limit, that no
+household is both invited and a member, and that any can withdraw. Nothing tests older data for those
+when the server starts.
 
-**Only tested:** the reports, the choice of surplus members, who may use each route, and what survives
-a crash. Invitations, pauses, retirements and each day's membership are compared with a plain model.
-test/run.stet runs the built server with 200,000 households, where a round takes about 0.1 s.
+**Also checked on every change,** which isn't saved if it breaks one: the rules in src/state.stet, on
+the date, the past, new stays, new offers, answering for oneself and the turnover limit.
+
+**Only tested**
+- The reports, the choice of surplus members, that the hourly round runs, and what survives a crash.
+- Who may use each route, which is tried for every route and every role.
+- That a household can't see another. Its replies are compared with and without another household's
+  registering, moving, accepting or withdrawing. Whether it's invited does depend on the others.
+- Rounds of invitations and of retirements, pauses, planned retirements and each day's membership are
+  compared with a plain model, with a lookahead and across a new year.
+- test/run.stet runs the built server with 200,000 households, where a round takes about 0.1 s.
