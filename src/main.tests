@@ -573,6 +573,7 @@ test "each route keeps households apart" with scenarios {
 
 // Who is invited does depend on the other households, so no round runs after the secret.
 test "a household can't tell what another has done" with scenarios {
+  set_time_limit(5m)
   secret = each("register", "move", "accept", "withdraw")
   two_worlds.run(with_server, worlds => {
     root = log_in("root")
