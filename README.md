@@ -72,12 +72,13 @@ offer counts as a filled place.
 - *Rests.* No stay begins before the rest that follows an earlier one is over, and a stay's end is
   never moved to a day that has passed. A household that's on the panel, is resting or has withdrawn
   gets no offer. Accepting an open offer makes a household a member that day.
-- *Invitations.* Every offer comes from a round. Each group's gap is its target, less each member and
-  each open offer once, and no household is both. Every pick of a round fills as many shortages as
-  any eligible household that's left could, and a tie goes to the first in line. A round only stops at
-  its limit, or when nobody would help. The picks get offers, and no other household is changed.
-  The claims share the code's own tests of one household: whether it's eligible or a member, which
-  groups it's in, and its place in line. Beyond the two points above, those are only tested.
+- *Invitations.* Each group's gap is its target, less each member and each open offer once, and no
+  household is both. Every pick of a round fills as many shortages as any eligible household that's
+  left could, and a tie goes to the first in line. A round only stops at its limit, or when nobody
+  would help. The picks get offers, and no other household is changed. package.stet lets no other
+  module of the server invite a household. The claims share the code's own tests of one household:
+  whether it's eligible or a member, which groups it's in, and its place in line. Beyond the two
+  points above, those are only tested.
 - *Turnover.* Neither this month nor a later one ever has more early retirements than the limit, even
   when the limit is lowered. That a retirement is accepted when its month has room is only tested.
 - *Leaving.* Withdrawing can't fail for any stored household. It leaves the household with no offer,
