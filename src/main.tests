@@ -333,7 +333,7 @@ test "a household can still log in and withdraw when the disk is full" with scen
   })
 }
 
-// The store's reserve has room for about 4,600 withdrawals, or 1,200 logins.
+// The store's reserve has room for about 4,600 withdrawals.
 test "one household can't use up the room that another needs to withdraw" with scenarios {
   set_time_limit(5m)
   with_server(() => {
@@ -345,6 +345,42 @@ test "one household can't use up the room that another needs to withdraw" with s
     }
 
     expect act(bo, "withdraw").status() == 200
+  })
+}
+
+// Calls each route that writes, apart from those for signing in and out, and returns the ones that
+// saved anything. With a `key`, each call has an idempotency key of its own.
+fn routes_that_save(client: TestClient, key: Str?) -> List<Text> {
+  var saving = List<Text>()
+  for (method, pattern) in served_routes() {
+    if method == "GET" or pattern is "/signup" | "/login" | "/logout" { continue }
+    body = if pattern == "/household" {
+      `{"region":"north","size":2,"birth_year":1980}`
+    } else {
+      `{}`
+    }
+
+    caller = client.with_header("idempotency-key", key.map(it => "{it}{pattern}") else "")
+    for path in fill_in_path(pattern, [id_of(client)]) {
+      files = main_host().edit_disk(disk => copy disk.files)
+      is_accepted = caller.call(method, path, body).status() < 300
+      if is_accepted and main_host().edit_disk(disk => disk.files != files) { saving.push(pattern) }
+    }
+  }
+
+  saving
+}
+
+test "on a full disk, all that a household can save is one withdrawal" with scenarios {
+  has_keys = each(false, true)
+  with_server(() => {
+    [ann, bo] = fill_panel(log_in("root"), ["ann", "bo"]) else panic("two have joined")
+    main_host().edit_disk(disk => disk.free_bytes = 0)
+    expect act(bo, "withdraw").status() == 200  // The store now knows that the disk is full.
+
+    saved = ["a", "b", "c"].map(key => routes_that_save(ann, if has_keys { key } else { none }))
+    expect saved == [["/household/withdraw"], [], []]
+    expect act(ann, "withdraw").text_at("status") == "withdrawn"
   })
 }
 
