@@ -10,6 +10,9 @@
 - **Does a paused household hold its place?** Here it doesn't count while it's paused, so a
   replacement may be invited. Its term keeps running.
 - **Whose age counts?** Here it's the head of the household's, as the age reached in that calendar year.
+- **How long must leaving work on a full disk?** Logins and withdrawals then share a reserve, which
+  about 1,200 logins use up, even from one account. After that, withdrawals get 507 until there's room.
+  The library has no setting for it. Moving the store to disk tables would give up to 350 MB.
 
 ## Rules that must always hold
 1. No household stays past its maximum term.

@@ -3,6 +3,7 @@ import error
 import json { Json }
 import time
 import server/http { Request, Response, SignedIn }
+import server/rules
 import server/saved_state { Tx }
 import server/verbs { Verbs }
 import ./calendar { Day }
@@ -85,10 +86,19 @@ fn resume(caller: SignedIn<Text>, request: Request) -> Response {
   })
 }
 
+// Anyone may leave at once, so this may use the store's reserve when it's short of room. Everyone
+// shares that reserve, so a repeat saves nothing, not even an idempotency key.
 fn withdraw(caller: SignedIn<Text>, request: Request) -> Response {
-  database.write(request, caller, (state, tx) => {
-    tx.allow_when_full()  // Anyone may leave at once, even if the store is short of room.
-    change_own(edit state, tx, (household, today, _) => household.withdraw(today))
+  database.write(request, rules.caller(caller).ignore_idempotency_key(), (state, tx) => {
+    today = state.today(tx.now)
+    var household = error.found(state.households.get(tx.user_id))
+    if household.status(today) is not :withdrawn {
+      tx.allow_when_full()
+      household.withdraw(today)
+      state.households.put(tx.user_id, household)
+    }
+
+    http.json_of(200, views.of_household(tx.user_id, household, today))
   })
 }
 

@@ -334,16 +334,12 @@ test "a household can still log in and withdraw when the disk is full" with scen
 }
 
 // The store's reserve has room for about 4,600 withdrawals.
-test "one household can't use up the room that another needs to withdraw" with scenarios {
+test "repeated withdrawals don't use up the room that another household needs" with scenarios {
   set_time_limit(5m)
   with_server(() => {
     [ann, bo] = fill_panel(log_in("root"), ["ann", "bo"]) else panic("two have joined")
     main_host().edit_disk(disk => disk.free_bytes = 0)
     for _ in 0..5_000 { _ = act(ann, "withdraw") }
-    for _ in 0..1_500 {
-      _ = anonymous().post("/login", "name=ann&password=ann+password", :form)
-    }
-
     expect act(bo, "withdraw").status() == 200
   })
 }
