@@ -7,7 +7,7 @@ import server/request_search
 import server/two_worlds
 import server/scenarios {
   Reply, TestClient, anonymous, as_user, becomes_true, day, fill_in_path, kill, main_host,
-  move_clock, power_loss, served_routes, set_disk_fault, start, wait,
+  move_clock, power_loss, served_routes, set_disk_fault, start, stored_rows, wait,
 }
 
 // The server has three regions, wants nobody yet, and only invites when a test asks it to.
@@ -377,6 +377,18 @@ test "on a full disk, all that a household can save is one withdrawal" with scen
     saved = ["a", "b", "c"].map(key => routes_that_save(ann, if has_keys { key } else { none }))
     expect saved == [["/household/withdraw"], [], []]
     expect act(ann, "withdraw").text_at("status") == "withdrawn"
+  })
+}
+
+test "a household can't fill the store by repeating a request under new keys" with scenarios {
+  with_server(() => {
+    ann = register("ann", "north")
+    row_count = stored_rows().size
+    for n in 0..100 {
+      expect put_profile(ann.with_header("idempotency-key", "key{n}"), "north").status() == 200
+    }
+
+    expect stored_rows().size == row_count
   })
 }
 
