@@ -392,6 +392,20 @@ test "a household can't fill the store by repeating a request under new keys" wi
   })
 }
 
+test "no route stores a second row for a household" with scenarios {
+  answer = each("accept", "decline")
+  with_server(() => {
+    (root, ann) = (log_in("root"), register("ann", "north"))
+    set_targets(root, `{"regions":{"north":1}}`)
+    expect invite(root) == [id_of(ann)]
+
+    row_count = stored_rows().size
+    expect act(ann.with_header("idempotency-key", "answer"), answer).status() == 200
+    expect routes_that_save(ann, "a").size >= 3
+    expect stored_rows().size == row_count
+  })
+}
+
 test "analysts get the membership of any day, as it was on that day" with scenarios {
   with_server(() => {
     (root, ada) = (log_in("root"), hire("ada", "analyst"))
