@@ -37,6 +37,8 @@
   a household sees its offer when it signs in.
 - The wait after a declined or lapsed offer shows as `resting`. Withdrawing from an open offer
   counts as letting it lapse.
+- A household's routes ignore `idempotency-key`. Repeating an accept, decline, resume or volunteer
+  gets 409, and `GET /household` shows whether the first one was saved.
 - Only a household that's on the panel can pause. The head of a household has to be 18 to 130.
 - A group that has no target has a target of 0. A household can only choose a region that's in the
   targets, but may keep one that has been dropped.

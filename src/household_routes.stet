@@ -38,7 +38,7 @@ data NewProfile is Json { region: Region, size: People, birth_year: time.Year }
 
 // The first call registers the household, and later ones change its profile.
 fn save_profile(caller: SignedIn<Text>, request: Request, new: NewProfile) -> Response {
-  database.write(request, caller, (state, tx) => {
+  database.write(request, without_keys(caller), (state, tx) => {
     today = state.today(tx.now)
     profile = Profile { region: new.region, size: new.size, birth_year: new.birth_year }
     age = profile.age_in(calendar.date_of(today).year)
@@ -59,13 +59,13 @@ fn save_profile(caller: SignedIn<Text>, request: Request, new: NewProfile) -> Re
 }
 
 fn accept(caller: SignedIn<Text>, request: Request) -> Response {
-  database.write(request, caller, (state, tx) => {
+  database.write(request, without_keys(caller), (state, tx) => {
     change_own(edit state, tx, (household, today, policy) => household.accept(today, policy))
   })
 }
 
 fn decline(caller: SignedIn<Text>, request: Request) -> Response {
-  database.write(request, caller, (state, tx) => {
+  database.write(request, without_keys(caller), (state, tx) => {
     change_own(edit state, tx, (household, today, policy) => household.decline(today, policy))
   })
 }
@@ -75,21 +75,21 @@ data NewPause is Json { until: time.Date? }
 
 fn pause(caller: SignedIn<Text>, request: Request, new: NewPause) -> Response {
   until = new.until.map(date => date.day_number())
-  database.write(request, caller, (state, tx) => {
+  database.write(request, without_keys(caller), (state, tx) => {
     change_own(edit state, tx, (household, today, _) => household.pause(today, until))
   })
 }
 
 fn resume(caller: SignedIn<Text>, request: Request) -> Response {
-  database.write(request, caller, (state, tx) => {
+  database.write(request, without_keys(caller), (state, tx) => {
     change_own(edit state, tx, (household, today, _) => household.resume(today))
   })
 }
 
 // Anyone may leave at once, so this may use the store's reserve when it's short of room. Everyone
-// shares that reserve, so a repeat saves nothing, not even an idempotency key.
+// shares that reserve, so a repeat saves nothing.
 fn withdraw(caller: SignedIn<Text>, request: Request) -> Response {
-  database.write(request, rules.caller(caller).ignore_idempotency_key(), (state, tx) => {
+  database.write(request, without_keys(caller), (state, tx) => {
     today = state.today(tx.now)
     var household = error.found(state.households.get(tx.user_id))
     if household.status(today) is not :withdrawn {
@@ -103,9 +103,15 @@ fn withdraw(caller: SignedIn<Text>, request: Request) -> Response {
 }
 
 fn volunteer(caller: SignedIn<Text>, request: Request) -> Response {
-  database.write(request, caller, (state, tx) => {
+  database.write(request, without_keys(caller), (state, tx) => {
     change_own(edit state, tx, (household, today, _) => household.volunteer(today))
   })
+}
+
+// Anyone can open an account, so storing a reply for each of its idempotency keys would let a
+// stranger fill the store. No route here needs them: a repeat changes nothing, or is refused.
+fn without_keys(caller: SignedIn<Text>) -> rules.Actor<Text> {
+  rules.caller(caller).ignore_idempotency_key()
 }
 
 // Changes the caller's household, and responds with it.
