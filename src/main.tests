@@ -189,6 +189,13 @@ test "managers set the policy and the targets, and analysts only read them" with
   })
 }
 
+test "a manager can set targets for 1,000 regions with long names" with scenarios {
+  with_server(() => {
+    regions = Map.of_pairs(List.filled_by(1_000, n => (n.zero_pad(64), 1_000_000)))
+    set_targets(log_in("root"), "\{\"regions\":{json.encode(regions)}}")
+  })
+}
+
 test "a household can only move to a region that's listed" with scenarios {
   with_server(() => {
     ann = register("ann", "north")
