@@ -9,6 +9,8 @@ import server/scenarios {
   Reply, TestClient, anonymous, as_user, becomes_true, day, fill_in_path, kill, main_host,
   move_clock, power_loss, served_routes, set_disk_fault, start, stored_rows, wait,
 }
+import ./policy { max_regions }
+import ./profile { max_region_bytes }
 
 // The server has three regions, wants nobody yet, and only invites when a test asks it to.
 fn with_server(scene: fn()) {
@@ -193,6 +195,20 @@ test "a manager can set targets for 1,000 regions with long names" with scenario
   with_server(() => {
     regions = Map.of_pairs(List.filled_by(1_000, n => (n.zero_pad(64), 1_000_000)))
     set_targets(log_in("root"), "\{\"regions\":{json.encode(regions)}}")
+  })
+}
+
+// Every byte of every name is escaped, and each region is on an indented line of its own.
+test "the largest targets are accepted in their longest spelling" with scenarios {
+  with_server(() => {
+    regions = List.filled_by(max_regions, n => {
+      name = n.zero_pad(max_region_bytes).bytes.map(byte => "\\u{Int(byte).hex(4)}").join("")
+      "\r\n        \"{name}\": 1000000"
+    })
+
+    root = log_in("root")
+    set_targets(root, "\{\"regions\":\{{regions.join(",")}}}")
+    expect root.get("/regions").int_at("regions.size") == max_regions
   })
 }
 

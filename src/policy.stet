@@ -21,7 +21,9 @@ pub data Policy {
 
 pub Policy is Json
 
-type RegionTargets = Map<Region, Households> where it.size <= 1_000
+pub const max_regions = 1_000
+
+type RegionTargets = Map<Region, Households> where it.size <= max_regions
 
 // How many households the panel should have in each group. A group that's left out has a target
 // of 0.

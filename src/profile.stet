@@ -1,7 +1,9 @@
 // What a household says about itself.
 import time
 
-pub type Region = Text where 1 <= it.size <= 64
+pub const max_region_bytes = 64
+
+pub type Region = Text where 1 <= it.size <= max_region_bytes
 pub type People = Int where 1 <= it <= 99
 
 // `birth_year` is that of the head of the household.
