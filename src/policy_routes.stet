@@ -11,10 +11,13 @@ pub fn add_routes(edit router: http.Router<Text>) {
   router.read("GET /policy", show_policy)
   router.write("PATCH /policy", change_policy)
   router.read("GET /targets", show_targets)
-
-  // allow(mass-assignment): managers are meant to set every target.
-  router.write("PUT /targets", set_targets)
   router.read("GET /regions", list_regions)
+
+  // The largest targets take about 400 KB if their names are escaped.
+  router.with(http.Options { max_body: 1 << 20 }, group => {
+    // allow(mass-assignment): managers are meant to set every target.
+    group.write("PUT /targets", set_targets)
+  })
 }
 
 fn show_policy(_: Analyst) -> Policy { database.state().policy }
