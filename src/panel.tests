@@ -1,6 +1,8 @@
 // Compares the panel with a plain model, which is written from the spec and lives a day at a time.
 // The model keeps no history: it counts days down, and notes who was a member as each day ends.
+import tasks
 import time
+import ./forecast
 import ./household { Household }
 import ./policy { Policy, Targets }
 import ./profile { AgeBand, Profile, SizeBand }
@@ -390,4 +392,32 @@ test "rounds around the new year agree with the model" (
   ]
 
   compare(kinds, [3; 6], opening + steps)
+}
+
+// Each of these 200 members has edited its profile every day, and is due to be retired. Together,
+// their histories take several megabytes.
+fn panel_with_long_histories(today: Day) -> State {
+  var state = State()
+  state.policy.monthly_turnover_limit = 200
+  for number in 0..200 {
+    var home = Household(0, number, Profile { region: "north", size: 1, birth_year: 1940 })
+    home.invite(0, state.policy)
+    home.accept(0, state.policy)
+    for day in 1..=today {
+      home.set_profile(day, Profile { ..home.profile, size: 1 + day % 2 })
+    }
+
+    home.plan_retirement(today, today + 1)
+    state.households.insert("{number}", home)
+  }
+
+  state
+}
+
+const one_megabyte = tasks.Limits { memory: 1 << 20 }
+
+test "the forecast doesn't hold the members' histories in memory" {
+  state = panel_with_long_histories(400)
+  months = tasks.isolated(limits: one_megabyte, () => forecast.by_month(state, 400, 12))
+  expect months[0].early_retirements == 200
 }
