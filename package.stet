@@ -9,3 +9,5 @@ limits src/main.stet
   // So every offer comes from a round, whose choices are proved. test/run.stet writes sample data.
   only src/panel, test/run may use src/household.Household.invite
   nobody may use saved_state.Tx.skip_proof
+  // These copy every row that they reach, and a full panel doesn't fit in a request's memory.
+  nobody may use store.Iter.values, store.Iter.to_list

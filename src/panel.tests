@@ -421,3 +421,14 @@ test "the forecast doesn't hold the members' histories in memory" {
   months = tasks.isolated(limits: one_megabyte, () => forecast.by_month(state, 400, 12))
   expect months[0].early_retirements == 200
 }
+
+test "no read of the whole panel holds the members' histories in memory" {
+  work = each("turnover limit", "forecast", "line", "balance")
+  state = panel_with_long_histories(400)
+  expect tasks.isolated(limits: one_megabyte, () => match work {
+    "turnover limit" => state.fits_turnover_limit(400)
+    "forecast" => forecast.by_month(state, 400, 60).size == 60
+    "line" => line_up(state, 1_000, 1_000).size == 200
+    else => balance(state, 400).members_only.of(:region("north")) == -200
+  })
+}
