@@ -3,7 +3,9 @@ import json { Json }
 import time { YearMonth }
 import ./calendar { Day }
 import ./gaps { Gaps }
+import ./household { Household }
 import ./state { State }
+import ./stay { Stay }
 
 // `members` and `shortfall` are those of the month's last day.
 pub data Month {
@@ -16,29 +18,33 @@ pub data Month {
 
 pub Month is Json
 
+// A month's counts so far. `gaps` are those of its last day.
+data Tally { counts: Month, first_day: Day, last_day: Day, gaps: Gaps }
+
 // Begins with this month, and leaves out those who have already gone.
 pub fn by_month(state: State, today: Day, count: Size) -> List<Month> {
-  serving = state.households.all().values().filter(it => it.current_stay(today) is not none)
-  List.filled_by(count, ahead => {
+  var tallies = List.filled_by(count, ahead => {
     month = calendar.month_of(today).plus_months(ahead) else panic("the year 10000 is far off")
     (first_day, last_day) = (month.first_day().day_number(), month.last_day().day_number())
-    var forecast = Month { month }, gaps = Gaps(state.targets)
-    for household in serving {
-      stay = household.current_stay(today) else panic("it's serving a stay")
-      if first_day <= stay.end <= last_day {
-        if stay.ending is :retired {
-          forecast.early_retirements += 1
-        } else {
-          forecast.terms_ending += 1
-        }
-      }
-
-      if household.is_member_on(last_day) {
-        forecast.members += 1
-        gaps.add(household.profile.traits_in(month.year))
-      }
-    }
-
-    Month { ..forecast, shortfall: gaps.shortfall() }
+    Tally { counts: Month { month }, first_day, last_day, gaps: Gaps(state.targets) }
   })
+
+  for row in state.households.all() {
+    household = row.value()
+    stay = household.current_stay(today) else continue
+    for edit tally in tallies { tally.add(household, stay) }
+  }
+
+  tallies.map(tally => Month { ..tally.counts, shortfall: tally.gaps.shortfall() })
+}
+
+fn Tally.add(edit self, household: Household, stay: Stay) {
+  if @first_day <= stay.end <= @last_day {
+    if stay.ending is :retired { @counts.early_retirements += 1 } else { @counts.terms_ending += 1 }
+  }
+
+  if household.is_member_on(@last_day) {
+    @counts.members += 1
+    @gaps.add(household.profile.traits_in(@counts.month.year))
+  }
 }

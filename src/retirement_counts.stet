@@ -34,14 +34,15 @@ pub fn State.fits_turnover_limit(self, today: Day) -> Bool {
 
   this_month = calendar.month_of(today)
   first_day = this_month.first_day().day_number()
-  retiring = @households.all_by(it => it.retires_on).from(first_day).values()
+  retiring = @households.all_by(it => it.retires_on).from(first_day).keys()
   var months = Set<YearMonth>()
-  for done, household in retiring {
-    invariant every at in 0..done { has_months_of(months, retiring[at]) }
+  for done, id in retiring {
+    invariant every at in 0..done { has_months_of(months, self, retiring[at]) }
 
+    household = @households.get(id) else panic("the index only has stored rows")
     days = household.retirement_days()
     for seen, day in days {
-      invariant every at in 0..done { has_months_of(months, retiring[at]) }
+      invariant every at in 0..done { has_months_of(months, self, retiring[at]) }
       invariant every at in 0..seen { months.has(calendar.month_of(days[at])) }
 
       months.add(calendar.month_of(day))
@@ -50,9 +51,7 @@ pub fn State.fits_turnover_limit(self, today: Day) -> Bool {
 
   prove every id: Text {
     every day: Day {
-      if @households.row(id) is some(h) and h.is_retired_on(day) and day >= first_day {
-        retiring.has(h)
-      }
+      if @retires(id, day) and day >= first_day { retiring.has(id) }
     }
   }
 

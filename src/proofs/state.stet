@@ -11,9 +11,9 @@ proof fn same_ids(state: State, day: Day, rows: SpecMap<Text, Household>) {
   pigeonhole(retiring, id => id, rows.keys())
 }
 
-spec fn has_months_of(months: Set<YearMonth>, household: Household) -> Bool {
+spec fn has_months_of(months: Set<YearMonth>, state: State, id: Str) -> Bool {
   every day: Day {
-    not household.is_retired_on(day) or months.has(calendar.month_of(day))
+    not state.retires(id, day) or months.has(calendar.month_of(day))
   }
 }
 
