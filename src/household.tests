@@ -13,6 +13,12 @@ test "a new profile applies from today, and earlier days keep theirs" {
   expect household.former_profiles.size == 2
 }
 
+test "a household that has never been on the panel keeps no old profiles" {
+  var household = Household(0, 0, living_in("north"))
+  for day in 1..=365 { household.set_profile(day, living_in("region {day}")) }
+  expect household.former_profiles.size == 0
+}
+
 const short_terms = Policy { max_stay_days: 10, rest_days: 5, offer_days: 2, reinvite_days: 3 }
 
 fn invited_on(day: Day) -> Household {
