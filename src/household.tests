@@ -87,3 +87,25 @@ test "withdrawing and volunteering again doesn't skip the rest" {
   household.volunteer(100)
   expect not household.is_eligible(104) and household.is_eligible(105)
 }
+
+type Step = move | join | withdraw | volunteer
+type Gap = Int where 0 <= it <= 6
+
+test "a household has no more old profiles than days served" (steps: List<(Gap, Step)>) {
+  var household = Household(0, 0, living_in("north")), today = 0
+  for turn, (gap, step) in steps {
+    today += gap
+    match step {
+      :move => household.set_profile(today, living_in("region {turn}"))
+      :join => if household.is_eligible(today) {
+        household.invite(today, short_terms)
+        household.accept(today, short_terms)
+      }
+      :withdraw => household.withdraw(today)
+      :volunteer => if household.has_withdrawn { household.volunteer(today) }
+    }
+
+    days_served = household.stays.sum(stay => min(stay.end, today) - stay.start)
+    expect household.former_profiles.size <= days_served
+  }
+}
