@@ -115,10 +115,16 @@ pub fn Household.profile_on(self, day: Day) -> read Profile {
 }
 
 pub fn Household.set_profile(edit self, today: Day, take profile: Profile) {
-  claim @has_same_past(old self, today)
+  claim @profile == old profile and identical(@stays, old @stays)
+  claim @has_profiles_of(old self, today)
 
-  // Only the last profile of each day is kept, so repeated edits don't grow the row.
-  if profile != @profile and @former_profiles.all(former => former.until < today) {
+  // A profile is only kept if it ended a day of a stay, so that other edits don't grow the row.
+  has_served = @stays.any(stay => {
+    served_until = min(stay.end, today)
+    stay.start < served_until and @former_profiles.all(former => former.until < served_until)
+  })
+
+  if profile != @profile and has_served {
     @former_profiles.push(FormerProfile { profile: @profile, until: today })
   }
 

@@ -3,7 +3,8 @@ import ./profile { Region }
 fn living_in(region: Region) -> Profile { Profile { region, size: 2, birth_year: 1980 } }
 
 test "a new profile applies from today, and earlier days keep theirs" {
-  var household = Household(0, 0, living_in("north"))
+  var household = invited_on(0)
+  household.accept(0, Policy {})
   household.set_profile(10, living_in("east"))
   household.set_profile(10, living_in("south"))
   household.set_profile(20, living_in("west"))
