@@ -20,6 +20,8 @@ pub type Stay {
 }
   // No household stays past its maximum term.
   claim @start <= @end and @end - @start <= @term_days
+  // One that ends sooner is a withdrawal, or counts against the turnover limit.
+  claim @ending is not :term_over or @end - @start == @term_days
 
 pub Stay is store.Row
 
@@ -82,6 +84,7 @@ pub fn Stay.term_end(self) -> Int { @start + @term_days }
 
 pub fn Stay.end_on(edit self, day: Day, ending: Ending) {
   proved require @start <= day <= @term_end()
+  proved require ending is not :term_over or day == @term_end()
 
   @end = day
   @ending = ending
