@@ -151,7 +151,12 @@ pub fn Household.invite(edit self, today: Day, policy: Policy) {
 pub fn Household.accept(edit self, today: Day, policy: Policy) {
   claim @has_same_past(old self, today)
   claim succeeds == (old self).has_offer(today)
-  claim if succeeds { @is_member_on(today) }
+  claim if succeeds {
+    every day: Day {
+      if today <= day < today + policy.max_stay_days { @is_member_on(day) }
+    }
+  }
+
   claim if succeeds {
     @stays.last() is some(stay)
       and stay.start == today
@@ -177,6 +182,11 @@ pub fn Household.decline(edit self, today: Day, policy: Policy) {
 // Without `until`, it's away until it resumes. A pause doesn't lengthen the term.
 pub fn Household.pause(edit self, today: Day, until: Day?) {
   claim @has_same_past(old self, today)
+  claim if succeeds {
+    every day: Day {
+      if today <= day and (until is not some(back) or day < back) { not @is_member_on(day) }
+    }
+  }
 
   stay_end = @current_stay(today)?.term_end() else fail Refusal.not_on_panel
   if until is some(day) and day <= today { fail Refusal.bad_date }
@@ -185,6 +195,7 @@ pub fn Household.pause(edit self, today: Day, until: Day?) {
 
 pub fn Household.resume(edit self, today: Day) {
   claim @has_same_past(old self, today)
+  claim if succeeds { @is_member_on(today) }
 
   if @status(today) is not :paused { fail Refusal.not_paused }
   @stays[@stays.size - 1].pause_until(today, today)
