@@ -650,6 +650,8 @@ fn set_up_customer(name: Str) -> Customer {
   move_clock(day)
   expect invite(root).has(id_of(owner)) and act(owner, "accept").status() == 200
   expect act(owner, "pause", `{}`).status() == 200 and act(owner, "resume").status() == 200
+  tomorrow = root.get("/balance").text_at("counted_on")
+  expect retire(root, owner, tomorrow) == 204 and cancel_retirement(root, owner) == 204
 
   Customer {
     people: [owner],
