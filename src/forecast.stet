@@ -3,9 +3,9 @@ import json { Json }
 import time { YearMonth }
 import ./calendar { Day }
 import ./gaps { Gaps }
-import ./household { Household }
+import ./profile { Profile }
 import ./state { State }
-import ./stay { Stay }
+import ./stay { Ending }
 
 // `members` and `shortfall` are those of the month's last day.
 pub data Month {
@@ -18,33 +18,47 @@ pub data Month {
 
 pub Month is Json
 
-// A month's counts so far. `gaps` are those of its last day.
-data Tally { counts: Month, first_day: Day, last_day: Day, gaps: Gaps }
+// What the forecast needs of a household. Whole ones, with their histories, wouldn't fit in memory.
+data Serving { profile: Profile, end: Day, ending: Ending, is_member_by_month: List<Bool> }
 
 // Begins with this month, and leaves out those who have already gone.
 pub fn by_month(state: State, today: Day, count: Size) -> List<Month> {
-  var tallies = List.filled_by(count, ahead => {
-    month = calendar.month_of(today).plus_months(ahead) else panic("the year 10000 is far off")
-    (first_day, last_day) = (month.first_day().day_number(), month.last_day().day_number())
-    Tally { counts: Month { month }, first_day, last_day, gaps: Gaps(state.targets) }
+  months = List.filled_by(count, ahead => {
+    calendar.month_of(today).plus_months(ahead) else panic("the year 10000 is far off")
   })
 
+  last_days = months.map(month => month.last_day().day_number())
+  var serving = List<Serving>()
   for row in state.households.all() {
     household = row.value()
     stay = household.current_stay(today) else continue
-    for edit tally in tallies { tally.add(household, stay) }
+    serving.push(Serving {
+      profile: household.profile,
+      end: stay.end,
+      ending: stay.ending,
+      is_member_by_month: last_days.map(day => household.is_member_on(day)),
+    })
   }
 
-  tallies.map(tally => Month { ..tally.counts, shortfall: tally.gaps.shortfall() })
-}
+  List.filled_by(count, ahead => {
+    month = months[ahead]
+    first_day = month.first_day().day_number()
+    var forecast = Month { month }, gaps = Gaps(state.targets)
+    for household in serving {
+      if first_day <= household.end <= last_days[ahead] {
+        if household.ending is :retired {
+          forecast.early_retirements += 1
+        } else {
+          forecast.terms_ending += 1
+        }
+      }
 
-fn Tally.add(edit self, household: Household, stay: Stay) {
-  if @first_day <= stay.end <= @last_day {
-    if stay.ending is :retired { @counts.early_retirements += 1 } else { @counts.terms_ending += 1 }
-  }
+      if household.is_member_by_month[ahead] {
+        forecast.members += 1
+        gaps.add(household.profile.traits_in(month.year))
+      }
+    }
 
-  if household.is_member_on(@last_day) {
-    @counts.members += 1
-    @gaps.add(household.profile.traits_in(@counts.month.year))
-  }
+    Month { ..forecast, shortfall: gaps.shortfall() }
+  })
 }
