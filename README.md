@@ -73,21 +73,21 @@ offer counts as a filled place.
   never moved to a day that has passed. A household that's on the panel, is resting or has withdrawn
   gets no offer. Accepting an open offer makes a household a member for each day of its term.
 - *Pauses.* Pausing takes a household out of the membership until its first day back, and resuming
-  puts it back in that day's. That either is accepted, and that a pause ends by itself, are only tested.
+  puts it back in that day's. That either is accepted, and that a pause ends by itself, are only
+  tested.
 - *Invitations.* Each group's gap is its target, less each member and each open offer once, and no
-  household is both. Members are counted as of the end of the lookahead.
-  Every pick of a round fills as many shortages as any eligible household that's
-  left could, and a tie goes to the first in line. A round only stops at its limit, or when nobody
-  would help. The picks get offers, and no other household is changed. package.stet lets no other
-  module of the server invite a household. The claims share the code's own tests of one household:
-  whether it's eligible or a member, which groups it's in, and its place in line. Beyond the two
-  points above, those are only tested.
+  household is both. Members are counted as of the end of the lookahead. Every pick of a round fills
+  as many shortages as any eligible household that's left could, and a tie goes to the first in line.
+  A round only stops at its limit, or when nobody would help. The picks get offers, and no other
+  household is changed. package.stet lets no other module of the server invite a household. The claims
+  share the code's own tests of one household: whether it's eligible or a member, which groups it's
+  in, and its place in line. Beyond the points above, those are only tested.
 - *Turnover.* Neither this month nor a later one ever has more early retirements than the limit, even
-  when the limit is lowered. A stay that ends before its term is one of those, or a withdrawal.
-  That a retirement is accepted when its month has room is only tested.
+  when the limit is lowered. A stay that ends before its term is one of those, or a withdrawal. That a
+  retirement is accepted when its month has room is only tested.
 - *Leaving.* Withdrawing can't fail for any stored household. It leaves the household with no offer,
-  out of the pool, and out of the membership of that day and every later one. That the route saves
-  it, even when the disk is full, is only tested. Running short of memory has only been tried by hand.
+  out of the pool, and out of the membership of that day and every later one. That the route saves it,
+  even when the disk is full, is only tested. Running short of memory has only been tried by hand.
 - *The past.* The service's date never goes back, and no change alters who was a member on an earlier
   day, or a member's profile on that day. That the date follows the clock, and that
   `GET /membership` reports what's stored, are only tested.
@@ -103,7 +103,8 @@ the date, the past, new stays, new offers, answering for oneself and the turnove
 
 **Only tested**
 - The reports, the choice of surplus members, that the hourly round runs, and what survives a crash.
-- That no route lets a household store a second row, or save more than one withdrawal on a full disk.
+- That, apart from signing up, in and out, no route lets a household store a second row, or save more
+  than one withdrawal on a full disk.
 - Who may use each route, which is tried for every route and every role.
 - That a household can't see another. Its replies are compared with and without another household's
   registering, moving, accepting or withdrawing. Whether it's invited does depend on the others.
