@@ -24,6 +24,17 @@ In another shell:
     curl $api/membership/$(date -u +%F) -H "$root"
     curl "$api/forecast?months=3" -H "$root"
 
+**Whoever runs it should watch for these:**
+- *Second accounts.* Anyone may sign up, and the service checks no identities. A household that opens a
+  second account looks like a new one, so it can skip its rest, or be on the panel twice. No account can
+  be removed, and one address may open 600 an hour. It could take all 200,000 in two weeks, which would
+  shut out new staff too.
+- *A clock that's set ahead* is taken for downtime, so every term, rest and offer that would have ended
+  by then does end. Once the clock is put right, the service's date stands still until the real one
+  catches up. Only restoring a backup undoes that.
+- *A long lookahead* makes the panel larger than its targets, since members overlap with their
+  replacements. One of half a term can double it, and a longer one can multiply it many times.
+
 ## Routes
 
 Anyone can `POST /signup` and `/login` with a `name` and a `password`, and then `/logout`. Each role
