@@ -60,7 +60,13 @@ can do all that the ones above it can. Dates look like 2027-03-01. A list takes 
 | | `POST /invitations` | Runs a round of invitations now, with `{}` or `{"limit":N}` |
 | | `POST /retirements` | The same, for a round that retires members whom none of their groups needs |
 | | `PUT`, `DELETE /households/ID/retirement` | Plans an early retirement with `{"leaves_on":DATE}`, or cancels it |
+| | `POST /households/ID/withdrawal` | Withdraws a household, with `{"reason":"asked"}` if it asked to leave, or `"gone"` if it no longer exists |
 | | `PUT /roles` | Gives the account `name` a `role`. Only an `admin` can demote a manager |
+
+A withdrawal that a manager records does what the household's own would do that day, so the turnover
+limit doesn't apply. It stays in the household's `recorded_withdrawals` for good, oldest first, with `on`
+and `reason`. The managers' routes add `by`, the name of the account that recorded it. If the household
+has already withdrawn, nothing is saved.
 
 | Setting | Default | Meaning |
 |-|-|-|

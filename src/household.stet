@@ -12,6 +12,12 @@ pub type Status = waiting | invited | member | paused | resting | withdrawn
 // A profile that was replaced on the day `until`.
 data FormerProfile { profile: Profile, until: Day }
 
+// Either the household asked to leave, or it no longer exists.
+pub type WithdrawalReason = asked | gone
+
+// A withdrawal that a manager made for a household. `by` is the name of the manager's account.
+pub data RecordedWithdrawal { on: Day, reason: WithdrawalReason, by: Text }
+
 pub type Household {
   pub readonly number: Int,  // Households are numbered in the order that they registered.
   pub readonly profile: Profile,
@@ -19,6 +25,7 @@ pub type Household {
   pub readonly stays: List<Stay> = [],
   pub readonly answer_by: Day? = none,  // The last day of its latest offer, unless it has answered.
   has_withdrawn: Bool = false,
+  pub readonly recorded_withdrawals: List<RecordedWithdrawal> = [],  // The oldest is first.
   waits_until: Day,  // It isn't invited before this, even if it has rested.
 }
   // No household returns before its rest is over.
@@ -74,6 +81,17 @@ pub fn Household.has_choices_of(self, earlier: Household) -> Bool {
     and (@answer_by is not none or earlier.answer_by is none)
     and @stays.size == earlier.stays.size
     and every at in 0..@stays.size { @stays[at].has_choices_of(earlier.stays[at]) }
+}
+
+// Whether it's just as its own withdrawal today would have left `earlier`, but for one more record,
+// which has today's date and that name.
+pub fn Household.is_withdrawn_by(self, name: Str, earlier: Household, today: Day) -> Bool {
+  record = @recorded_withdrawals.last() else return false
+  if earlier.has_withdrawn or record.on != today or record.by != name { return false }
+
+  var by_itself = copy earlier
+  by_itself.withdraw(today)
+  self == Household { ..by_itself, recorded_withdrawals: earlier.recorded_withdrawals + [record] }
 }
 
 // Whether each stay after the first `known` ones begins today, on the policy's terms.
@@ -215,6 +233,12 @@ pub fn Household.withdraw(edit self, today: Day) {
   if @current_stay(today) is not none { @stays[@stays.size - 1].end_on(today, :withdrew) }
   @answer_by = none
   @has_withdrawn = true
+}
+
+// Withdraws it on a manager's word, and keeps the record.
+pub fn Household.record_withdrawal(edit self, take record: RecordedWithdrawal) {
+  @withdraw(record.on)
+  @recorded_withdrawals.push(record)
 }
 
 // Returns to the pool after a withdrawal, at the back of the line. Any rest still has to be served.

@@ -31,6 +31,7 @@ fn show(caller: SignedIn<Text>) -> HouseholdView {
     caller.id,
     error.found(state.households.get(caller.id)),
     state.today(Clock.now()),
+    :itself,
   )
 }
 
@@ -54,7 +55,10 @@ fn save_profile(caller: SignedIn<Text>, request: Request, new: NewProfile) -> Re
     var household = known else Household(today, state.households.size(), profile)
     household.set_profile(today, profile)
     state.households.put(tx.user_id, household)
-    http.json_of(if is_new { 201 } else { 200 }, views.of_household(tx.user_id, household, today))
+    http.json_of(
+      if is_new { 201 } else { 200 },
+      views.of_household(tx.user_id, household, today, :itself),
+    )
   })
 }
 
@@ -98,7 +102,7 @@ fn withdraw(caller: SignedIn<Text>, request: Request) -> Response {
       state.households.put(tx.user_id, household)
     }
 
-    http.json_of(200, views.of_household(tx.user_id, household, today))
+    http.json_of(200, views.of_household(tx.user_id, household, today, :itself))
   })
 }
 
@@ -124,5 +128,5 @@ fn change_own(
   var household = error.found(state.households.get(tx.user_id))
   change(edit household, today, state.policy) catch refusal { fail refusal.to_error() }
   state.households.put(tx.user_id, household)
-  http.json_of(200, views.of_household(tx.user_id, household, today))
+  http.json_of(200, views.of_household(tx.user_id, household, today, :itself))
 }

@@ -584,6 +584,97 @@ test "a surplus is retired by seniority, within the limit, and never into a shor
   })
 }
 
+fn record_withdrawal(manager: TestClient, client: TestClient, reason: Str = "asked") -> Reply {
+  body = json.object().put("reason", reason).finish()
+  manager.post("/households/{id_of(client)}/withdrawal", body)
+}
+
+test "a manager withdraws a household, and each record of that stays" with scenarios {
+  with_server(() => {
+    (root, mia) = (log_in("root"), hire("mia", "manager"))
+    [ann] = fill_panel(mia, ["ann"]) else panic("one has joined")
+    move_clock(day * 9)
+    reply = record_withdrawal(mia, ann, "asked")
+    expect reply.status() == 200 and reply.text_at("status") == "withdrawn"
+    expect reply.text_at("stays.0.leaves_on") == "2027-03-10"
+    expect reply.text_at("stays.0.ending") == "withdrew"
+    expect reply.text_at("stays.0.rested_on") == "2028-03-09"
+    expect members_on(mia, "2027-03-09") == [id_of(ann)] and members_on(mia, "2027-03-10") == []
+
+    by_mia = `{"on":"2027-03-10","reason":"asked","by":"mia"}`
+    unsigned = `[{"on":"2027-03-10","reason":"asked"}]`
+    expect reply.json_at("recorded_withdrawals") == "[{by_mia}]"
+    expect mia.get("/households").json_at("households.0.household") == reply.body
+    expect ann.get("/household").json_at("recorded_withdrawals") == unsigned
+
+    move_clock(day)
+    repeat = record_withdrawal(root, ann, "gone")
+    expect repeat.status() == 200 and repeat.body == reply.body
+
+    move_clock(day)
+    back = act(ann, "volunteer")
+    expect back.text_at("status") == "resting" and back.json_at("recorded_withdrawals") == unsigned
+
+    move_clock(day)
+    again = record_withdrawal(root, ann, "gone")
+    by_root = `{"on":"2027-03-13","reason":"gone","by":"root"}`
+    expect again.text_at("status") == "withdrawn"
+    expect again.json_at("recorded_withdrawals") == "[{by_mia},{by_root}]"
+    expect again.text_at("stays.0.rested_on") == "2028-03-09"
+  })
+}
+
+test "a household's own routes add no record, and don't say who made one" with scenarios {
+  with_server(() => {
+    (mia, ann) = (hire("mia", "manager"), register("ann", "north"))
+    expect act(ann, "withdraw").json_at("recorded_withdrawals") == "[]"
+    expect record_withdrawal(mia, ann).json_at("recorded_withdrawals") == "[]"
+    expect act(ann, "volunteer").status() == 200 and record_withdrawal(mia, ann).status() == 200
+
+    for reply in [put_profile(ann, "south"), act(ann, "volunteer"), act(ann, "withdraw")] {
+      expect reply.json_at("recorded_withdrawals") == `[{"on":"2027-03-01","reason":"asked"}]`
+    }
+  })
+}
+
+test "a recorded withdrawal gives a planned retirement's place back" with scenarios {
+  with_server(() => {
+    mia = hire("mia", "manager")
+    set_policy(mia, `{"monthly_turnover_limit":1}`)
+    [ann, bo] = fill_panel(mia, ["ann", "bo"]) else panic("two have joined")
+    expect retire(mia, ann, "2027-04-10") == 204 and retire(mia, bo, "2027-04-20") == 409
+    expect record_withdrawal(mia, ann).status() == 200
+    expect retire(mia, bo, "2027-04-20") == 204
+  })
+}
+
+test "a recorded withdrawal ends an offer, and its place goes to the next in line" with scenarios {
+  with_server(() => {
+    mia = hire("mia", "manager")
+    set_targets(mia, `{"regions":{"north":1}}`)
+    (ann, bo) = (register("ann", "north"), register("bo", "north"))
+    expect invite(mia) == [id_of(ann)] and record_withdrawal(mia, ann, "gone").status() == 200
+    expect act(ann, "accept").status() == 409 and invite(mia) == [id_of(bo)]
+  })
+}
+
+test "recording a withdrawal takes a manager, a reason and a household" with scenarios {
+  with_server(() => {
+    (mia, ada) = (hire("mia", "manager"), hire("ada", "analyst"))
+    [ann, bo] = fill_panel(mia, ["ann", "bo"]) else panic("two have joined")
+    households = mia.get("/households").body
+
+    expect record_withdrawal(anonymous(), ann).status() == 401
+    for client in [ada, bo, ann] { expect record_withdrawal(client, ann).status() == 403 }
+    for body in [`{}`, `{"reason":"surplus"}`, `{"reason":"asked","on":"2027-03-02"}`] {
+      expect mia.post("/households/{id_of(ann)}/withdrawal", body).status() == 400
+    }
+
+    expect mia.post("/households/nobody/withdrawal", `{"reason":"gone"}`).status() == 404
+    expect mia.get("/households").body == households
+  })
+}
+
 test "the forecast has each month's departures, and the shortfall that they leave" with scenarios {
   with_server(() => {
     (root, ada) = (log_in("root"), hire("ada", "analyst"))
@@ -646,6 +737,7 @@ fn set_up_customer(name: Str) -> Customer {
     `{"regions":{"north":3,"south":1},"sizes":{"1":1,"2":1},"ages":{"35-49":1,"65+":1}}`,
   )
   expect act(owner, "withdraw").status() == 200 and act(owner, "volunteer").status() == 200
+  expect record_withdrawal(root, owner).status() == 200 and act(owner, "volunteer").status() == 200
   expect invite(root).has(id_of(owner)) and act(owner, "decline").status() == 200
   move_clock(day)
   expect invite(root).has(id_of(owner)) and act(owner, "accept").status() == 200

@@ -1,10 +1,12 @@
 // What managers do to the panel.
+import error
 import json { Json }
 import time
 import server/http { Request, Response }
+import server/rules
 import server/verbs { Verbs }
 import ./access { Manager }
-import ./household { Status }
+import ./household { RecordedWithdrawal, Status, WithdrawalReason }
 import ./panel
 import ./state { database }
 import ./turnover
@@ -16,6 +18,7 @@ pub fn add_routes(edit router: http.Router<Text>) {
   router.write("POST /retirements", retire_surplus)
   router.write("PUT /households/:id/retirement", plan_retirement)
   router.write("DELETE /households/:id/retirement", cancel_retirement)
+  router.write("POST /households/:id/withdrawal", record_withdrawal)
 }
 
 data Wanted is http.Query { status: Status?, cursor: Text = "", limit: PageSize = 1_000 }
@@ -31,7 +34,7 @@ fn list_households(_: Manager, request: Request, wanted: Wanted) -> Households {
     today = state.today(now)
     state.households.all().page(wanted.cursor, wanted.limit, (id, household) => {
       if wanted.status is some(status) and household.status(today) != status { return none }
-      some(views.of_household(id, household, today))
+      some(views.of_household(id, household, today, :manager))
     })
   })
 
@@ -75,5 +78,30 @@ fn cancel_retirement(caller: Manager, request: Request, id: Str) -> Response {
   database.write(request, caller, (state, tx) => {
     turnover.cancel(edit state, id, state.today(tx.now))
     http.empty(204)
+  })
+}
+
+data Withdrawal is Json { reason: WithdrawalReason }
+
+// Like a household's own withdrawal, this may use the store's reserve. So a repeat saves nothing,
+// not even an idempotency key.
+fn record_withdrawal(
+  caller: Manager,
+  request: Request,
+  id: Str,
+  withdrawal: Withdrawal,
+) -> Response {
+  database.write(request, rules.staff(caller).ignore_idempotency_key(), (state, tx) => {
+    today = state.today(tx.now)
+    var household = error.found(state.households.get(id))
+    if household.status(today) is not :withdrawn {
+      tx.allow_when_full()
+      account = tx.members.get(tx.user_id) else panic("an account is never removed")
+      record = RecordedWithdrawal { on: today, reason: withdrawal.reason, by: account.name }
+      household.record_withdrawal(record)
+      state.households.put(id, household)
+    }
+
+    http.json_of(200, views.of_household(id, household, today, :manager))
   })
 }

@@ -4,6 +4,7 @@ part retirement_counts, proofs/state
 import time { YearMonth }
 import server/saved_state { Tx }
 import server/store
+import ./access { Role }
 import ./calendar { Day }
 import ./household { Household }
 import ./policy { Policy, Targets }
@@ -58,6 +59,16 @@ pub proof fn new_state_is_valid() {
   claim State {}.has_valid_households() and State {}.is_within_limit(State {}.last_change_on)
 }
 
+// Whether the caller is a manager or an admin, and all that they've done to this row is to withdraw
+// it, with a record in their own name.
+fn is_recorded_withdrawal(old_row: Household?, new_row: Household?, tx: Tx, today: Day) -> Bool {
+  old_row is some(earlier)
+    and new_row is some(row)
+    and tx.role >= Role.manager.rank
+    and tx.members.get(tx.user_id) is some(account)
+    and row.is_withdrawn_by(account.name, earlier, today)
+}
+
 pub State is saved_state.Stored {
   keeps_members = true
   keeps_jobs = true
@@ -106,6 +117,7 @@ pub State is saved_state.Stored {
     speaks_for_itself = households.all_changes(before.households, (id, old_row, new_row) => {
       id == tx.user_id
         or (old_row is some(earlier) and new_row is some(row) and row.has_choices_of(earlier))
+        or is_recorded_withdrawal(old_row, new_row, tx, today)
     })
 
     kept_speaks_for_itself = tx.keeps_rule("only a household answers for itself", speaks_for_itself)
