@@ -3,7 +3,7 @@
 import tasks
 import time
 import ./forecast
-import ./household { Household }
+import ./household { Household, RecordedWithdrawal }
 import ./policy { Policy, Targets }
 import ./profile { AgeBand, Profile, SizeBand }
 import ./turnover
@@ -26,6 +26,7 @@ type Step =
   | pause(Who, days: Few?)
   | resume(Who)
   | withdraw(Who)
+  | record_withdrawal(Who)
   | volunteer(Who)
   | change(Who, Kind)
   | retire(Who, in_days: Wanted)
@@ -200,7 +201,7 @@ fn Model.act(edit self, who: Int, step: Step) -> Bool {
     :decline(_) if home.offer > 0 => home = Home { kind: home.kind, cooling: reinvite_days }
     :pause(_, days) if home.term > 0 => home.pause = days else home.term
     :resume(_) if home.pause > 0 => home.pause = 0
-    :withdraw(_) => {
+    :withdraw(_) | :record_withdrawal(_) => {
       if home.term > 0 { home.leave() }
       home = Home { ..home, offer: 0, is_out: true, days_in_line: 0 }
     }
@@ -266,6 +267,8 @@ fn act(edit state: State, today: Day, id: Str, step: Step) -> Bool {
       :pause(_, days) => home.pause(today, days.map(n => today + n))
       :resume(_) => home.resume(today)
       :withdraw(_) => home.withdraw(today)
+      :record_withdrawal(_) =>
+        home.record_withdrawal(RecordedWithdrawal { on: today, reason: :asked, by: "mia" })
       :volunteer(_) => home.volunteer(today)
       :change(_, kind) => home.set_profile(today, profile_of(kind))
       else => {}
@@ -329,6 +332,7 @@ fn take_step(edit state: State, edit model: Model, step: Step) {
         | :pause(who, _)
         | :resume(who)
         | :withdraw(who)
+        | :record_withdrawal(who)
         | :volunteer(who)
         | :change(who, _)
         | :retire(who, _)

@@ -123,6 +123,14 @@ pub State is saved_state.Stored {
     kept_speaks_for_itself = tx.keeps_rule("only a household answers for itself", speaks_for_itself)
     proved require kept_speaks_for_itself
 
+    keeps_records = households.all_changes(before.households, (_, old_row, new_row) => {
+      (new_row?.recorded_withdrawals else []) == (old_row?.recorded_withdrawals else [])
+        or is_recorded_withdrawal(old_row, new_row, tx, today)
+    })
+
+    kept_records = tx.keeps_rule("a withdrawal's record is true, and is kept", keeps_records)
+    proved require kept_records
+
     limit = policy.monthly_turnover_limit
     within_limit =
       after.months_with_new_retirements(before).all(month => after.retirements_in(month) <= limit)

@@ -1,5 +1,7 @@
 // These tests break each rule in `State.rules` on purpose. The routes never do, so nothing else
 // would notice if a rule were weakened or removed.
+import server/members
+import ./household { RecordedWithdrawal }
 import ./profile { Profile }
 import ./refusals { Refusal }
 
@@ -29,15 +31,22 @@ fn retire(edit state: State, id: Str, day: Day) {
 }
 
 // Ann makes a change to the small panel on the day `today`, once `prepare` has edited it. Returns
-// the rule that her change breaks, or "" if it breaks none.
+// the rule that her change breaks, or "" if it breaks none. With another `role`, it's Mia's change.
 fn broken_rule(
   change: fn(edit State) fails Refusal,
   today: Day = 0,
   prepare: fn(edit State) fails Refusal = leave_alone,
+  role: Role = :household,
 ) -> Text {
   var before = small_panel()
   prepare(edit before)
-  var after = copy before, tx = saved_state.fake_tx("ann", calendar.date_of(today).start_of_day())
+  var after = copy before
+  var tx = saved_state.fake_tx("ann", calendar.date_of(today).start_of_day(), role.rank)
+  if role is not :household {
+    mia = members.add_account(edit tx, "mia", members.no_password(), database)
+    saved_state.act_as(edit tx, mia.id)
+  }
+
   change(edit after)
   saved_state.run_rules(before, after, edit tx)
   tx.broken_rule?.text() else ""
@@ -151,7 +160,7 @@ test "a clock that's set back doesn't let an action be dated earlier" {
 }
 
 test "only a household answers for itself" {
-  id = each("ann", "bo")
+  (id, role) = (each("ann", "bo"), each(Role.all))
   action = each("move", "accept", "decline", "withdraw", "volunteer", "pause", "resume")
   broken = broken_rule(
     state => edit_household(edit state, id, household => match action {
@@ -170,14 +179,80 @@ test "only a household answers for itself" {
       if action is "pause" | "resume" { household.accept(1_999, Policy {}) }
       if action == "resume" { household.pause(1_999, none) }
     }),
+    role: role,
   )
 
-  expect broken == if id == "ann" { "" } else { "only a household answers for itself" }
+  is_own = id == "ann" and role is :household
+  expect broken == if is_own { "" } else { "only a household answers for itself" }
 }
 
 test "nobody else can register a household" {
-  broken = broken_rule(state => state.households.insert("cy", Household(0, 2, a_couple)))
+  broken = broken_rule(
+    state => state.households.insert("cy", Household(0, 2, a_couple)),
+    role: each(Role.all),
+  )
   expect broken == "only a household answers for itself"
+}
+
+const by_mia = RecordedWithdrawal { on: 5, reason: :asked, by: "mia" }
+const keeps_records = "a withdrawal's record is true, and is kept"
+
+fn record_anns_withdrawal(edit state: State) {
+  _ = state.households.update("ann", ann => ann.record_withdrawal(by_mia))
+}
+
+test "only a manager or an admin can record a withdrawal" {
+  role = each(Role.all)
+  expect broken_rule(record_anns_withdrawal, today: 5, role: role) == match role {
+    :household => keeps_records
+    :analyst => "only a household answers for itself"
+    :manager | :admin => ""
+  }
+}
+
+test "a recorded withdrawal has today's date and its manager's name, and does nothing else" {
+  slip = each("name", "date", "twice", "move", "retire", "volunteer")
+  broken = broken_rule(
+    state => edit_household(edit state, "ann", ann => {
+      var record = copy by_mia
+      match slip {
+        "name" => record.by = "root"
+        "date" => record.on = 6
+        "twice" => ann.record_withdrawal(record)
+        "move" => ann.set_profile(5, single)
+        "retire" => ann.plan_retirement(5, 5)
+        else => {}
+      }
+
+      ann.record_withdrawal(record)
+      if slip == "volunteer" { ann.volunteer(5) }
+    }),
+    today: 5,
+    role: :manager,
+  )
+
+  expect broken == "only a household answers for itself"
+}
+
+test "nobody can remove, change or repeat the record of a withdrawal" {
+  records: List<RecordedWithdrawal> = each(
+    [],
+    [RecordedWithdrawal { ..by_mia, reason: :gone }],
+    [RecordedWithdrawal { ..by_mia, by: "root" }],
+    [by_mia, by_mia],
+  )
+
+  var ann = member(0, Policy {})
+  ann.withdraw(5)
+  for record in records { ann.record_withdrawal(record) }
+  broken = broken_rule(
+    state => state.households.put("ann", ann),
+    today: 5,
+    prepare: record_anns_withdrawal,
+    role: each(Role.all),
+  )
+
+  expect broken == keeps_records
 }
 
 test "no retirement takes a month past the turnover limit" {
