@@ -86,12 +86,14 @@ pub fn Household.has_choices_of(self, earlier: Household) -> Bool {
 // Whether it's just as its own withdrawal today would have left `earlier`, but for one more record,
 // which has today's date and that name.
 pub fn Household.is_withdrawn_by(self, name: Str, earlier: Household, today: Day) -> Bool {
-  record = @recorded_withdrawals.last() else return false
+  var without_record = copy self
+  record = without_record.recorded_withdrawals.pop() else return false
   if earlier.has_withdrawn or record.on != today or record.by != name { return false }
+  if earlier.stays.last() is some(stay) and stay.start > today { return false }
 
   var by_itself = copy earlier
   by_itself.withdraw(today)
-  self == Household { ..by_itself, recorded_withdrawals: earlier.recorded_withdrawals + [record] }
+  without_record == by_itself
 }
 
 // Whether each stay after the first `known` ones begins today, on the policy's terms.
@@ -237,6 +239,12 @@ pub fn Household.withdraw(edit self, today: Day) {
 
 // Withdraws it on a manager's word, and keeps the record.
 pub fn Household.record_withdrawal(edit self, take record: RecordedWithdrawal) {
+  require @stays.last() is not some(stay) or stay.start <= record.on
+
+  claim never panics
+  claim (old self).has_withdrawn or @is_withdrawn_by((old record).by, old self, (old record).on)
+  claim @recorded_withdrawals == old @recorded_withdrawals + [old record]
+
   @withdraw(record.on)
   @recorded_withdrawals.push(record)
 }

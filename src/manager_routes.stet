@@ -5,7 +5,7 @@ import time
 import server/http { Request, Response }
 import server/rules
 import server/verbs { Verbs }
-import ./access { Manager }
+import ./access { Manager, Role }
 import ./household { RecordedWithdrawal, Status, WithdrawalReason }
 import ./panel
 import ./state { database }
@@ -92,6 +92,9 @@ fn record_withdrawal(
   withdrawal: Withdrawal,
 ) -> Response {
   database.write(request, rules.staff(caller).ignore_idempotency_key(), (state, tx) => {
+    // The route has checked this already, but the proofs of the store's rules can't see that.
+    if tx.role < Role.manager.rank { fail error.forbidden() }
+
     today = state.today(tx.now)
     var household = error.found(state.households.get(id))
     if household.status(today) is not :withdrawn {
