@@ -675,6 +675,72 @@ test "recording a withdrawal takes a manager, a reason and a household" with sce
   })
 }
 
+test "of several withdrawals at the same time, only the first is saved" with scenarios {
+  with_server(() => {
+    managers = [log_in("root"), hire("mia", "manager")]
+    [ann] = fill_panel(managers[0], ["ann"]) else panic("one has joined")
+    replies = simulate(only: [], () => tasks.map_index(3, i => {
+      if i < 2 { record_withdrawal(managers[i], ann) } else { act(ann, "withdraw") }
+    }))
+
+    expect replies.all(reply => reply.text_at("status") == "withdrawn")
+    expect replies[0].body == replies[1].body
+    expect ann.get("/household").int_at("recorded_withdrawals.size") <= 1
+  })
+}
+
+test "whatever fails, a withdrawal and its record are saved together" with scenarios {
+  with_server(() => {
+    root = log_in("root")
+    [ann] = fill_panel(root, ["ann"]) else panic("one has joined")
+    path = "/households/{id_of(ann)}/withdrawal"
+    reply = simulate(() => root.post(path, `{"reason":"gone"}`))
+
+    has_left = status_of(ann) == "withdrawn"
+    expect has_left or reply.end is not :status(200)
+    expect ann.get("/household").int_at("recorded_withdrawals.size") == if has_left { 1 } else { 0 }
+  })
+}
+
+test "a withdrawal can be recorded on a full disk, and a repeat saves nothing" with scenarios {
+  with_server(() => {
+    root = log_in("root")
+    [ann, bo] = fill_panel(root, ["ann", "bo"]) else panic("two have joined")
+    main_host().edit_disk(disk => disk.free_bytes = 0)
+    for client in [ann, bo] { expect record_withdrawal(root, client).status() == 200 }
+
+    for key in ["today", "tomorrow"] {
+      files = main_host().edit_disk(disk => copy disk.files)
+      expect record_withdrawal(root.with_header("idempotency-key", key), ann).status() == 200
+      expect main_host().edit_disk(disk => disk.files == files)
+      move_clock(day)
+    }
+  })
+}
+
+// A build from before withdrawals could be recorded wrote this on 2027-01-07. Ann is a member, Bo
+// has joined and withdrawn, and Cy is waiting.
+const old_data: [u8] = embed "../test/old_data/state.1"
+
+test "older data opens with no records, and a new one outlasts a restart" with scenarios {
+  environment: List<Str> = ["DATA=old", "ADMIN_NAME=mia", "ADMIN_PASSWORD=mia password"]
+  scenarios.run(main, settings: environment, files: [("old/state.1", old_data)], () => {
+    mia = log_in("mia")
+    listed = mia.get("/households")
+    for i, status in ["member", "withdrawn", "waiting"] {
+      expect listed.text_at("households.{i}.household.status") == status
+      expect listed.json_at("households.{i}.household.recorded_withdrawals") == "[]"
+    }
+
+    ann_id = listed.text_at("households.0.household.id")
+    expect mia.post("/households/{ann_id}/withdrawal", `{"reason":"asked"}`).status() == 200
+    power_loss()
+    start([])
+    expect mia.get("/households").json_at("households.0.household.recorded_withdrawals")
+      == `[{"on":"2027-03-01","reason":"asked","by":"mia"}]`
+  })
+}
+
 test "the forecast has each month's departures, and the shortfall that they leave" with scenarios {
   with_server(() => {
     (root, ada) = (log_in("root"), hire("ada", "analyst"))

@@ -97,7 +97,9 @@ fn record_withdrawal(
 
     today = state.today(tx.now)
     var household = error.found(state.households.get(id))
-    if household.status(today) is not :withdrawn {
+    if household.status(today) is :withdrawn {
+      tx.rollback()  // Otherwise the day's first change would save the date.
+    } else {
       tx.allow_when_full()
       account = tx.members.get(tx.user_id) else panic("an account is never removed")
       record = RecordedWithdrawal { on: today, reason: withdrawal.reason, by: account.name }
