@@ -356,6 +356,16 @@ test "a household can still log in and withdraw when the disk is full" with scen
   })
 }
 
+test "a withdrawal can be repeated the next day, with the disk still full" with scenarios {
+  with_server(() => {
+    ann = register("ann", "north")
+    main_host().edit_disk(disk => disk.free_bytes = 0)
+    expect act(ann, "withdraw").status() == 200
+    move_clock(day)
+    expect act(ann, "withdraw").status() == 200
+  })
+}
+
 // The store's reserve has room for about 4,600 withdrawals.
 test "repeated withdrawals don't use up the room that another household needs" with scenarios {
   set_time_limit(5m)
