@@ -9,6 +9,7 @@ import server/scenarios {
   Reply, TestClient, anonymous, as_user, becomes_true, day, fill_in_path, kill, main_host,
   move_clock, power_loss, served_routes, set_disk_fault, start, stored_rows, wait,
 }
+import ./household { Status }
 import ./policy { max_regions }
 import ./profile { max_region_bytes }
 
@@ -725,6 +726,36 @@ test "a withdrawal can be recorded on a full disk, and a repeat saves nothing" w
       expect main_host().edit_disk(disk => disk.files == files)
       move_clock(day)
     }
+  })
+}
+
+// A new household that has the given status.
+fn household_that_is(status: Status, manager: TestClient) -> TestClient {
+  client = register("ann", "north")
+  set_targets(manager, `{"regions":{"north":1}}`)
+  if status is not :waiting { _ = invite(manager) }
+  if status is :member | :paused { _ = act(client, "accept") }
+  if status is :paused { _ = act(client, "pause", `{}`) }
+  if status is :resting { _ = act(client, "decline") }
+  if status is :withdrawn { _ = act(client, "withdraw") }
+  expect status_of(client) == status.name
+  client
+}
+
+test "on a full disk, a household of any status can leave in either way, on any day"
+    with scenarios {
+  (status, is_recorded, days) = (each(Status.all), each(false, true), each(0, 1))
+  with_server(() => {
+    root = log_in("root")
+    (ann, bo) = (household_that_is(status, root), register("bo", "north"))
+    main_host().edit_disk(disk => disk.free_bytes = 0)
+    expect act(bo, "withdraw").status() == 200  // The store now knows that the disk is full.
+    move_clock(day * days)
+
+    reply = if is_recorded { record_withdrawal(root, ann) } else { act(ann, "withdraw") }
+    expect reply.status() == 200 and status_of(ann) == "withdrawn"
+    expect ann.get("/household").int_at("recorded_withdrawals.size")
+      == if is_recorded and status is not :withdrawn { 1 } else { 0 }
   })
 }
 
