@@ -96,7 +96,9 @@ fn withdraw(caller: SignedIn<Text>, request: Request) -> Response {
   database.write(request, without_keys(caller), (state, tx) => {
     today = state.today(tx.now)
     var household = error.found(state.households.get(tx.user_id))
-    if household.status(today) is not :withdrawn {
+    if household.status(today) is :withdrawn {
+      tx.rollback()  // Otherwise the day's first change would save the date.
+    } else {
       tx.allow_when_full()
       household.withdraw(today)
       state.households.put(tx.user_id, household)
