@@ -36,10 +36,11 @@ fn sign_up(name: Str) -> TestClient {
     .with_login(anonymous().post("/signup", "name={name}&password={name}+password", :form))
 }
 
-fn log_in(name: Str) -> TestClient {
-  as_user(name)
-    .with_login(anonymous().post("/login", "name={name}&password={name}+password", :form))
+fn try_log_in(name: Str) -> Reply {
+  anonymous().post("/login", "name={name}&password={name}+password", :form)
 }
+
+fn log_in(name: Str) -> TestClient { as_user(name).with_login(try_log_in(name)) }
 
 fn set_role(client: TestClient, name: Str, role: Str) -> Int {
   client.put("/roles", json.object().put("name", name).put("role", role).finish()).status()
@@ -375,6 +376,27 @@ test "repeated withdrawals don't use up the room that another household needs" w
     main_host().edit_disk(disk => disk.free_bytes = 0)
     for _ in 0..5_000 { _ = act(ann, "withdraw") }
     expect act(bo, "withdraw").status() == 200
+  })
+}
+
+test "repeated sign-ins don't use up the room that other households need" with scenarios {
+  set_time_limit(5m)
+  signs_out = each(false, true)
+  with_server(() => {
+    mia = hire("mia", "manager")
+    [_, _, cy] = fill_panel(mia, ["ann", "bo", "cy"]) else panic("three have joined")
+    main_host().edit_disk(disk => disk.free_bytes = 0)
+    for attempt in 0..1_500 {
+      reply = try_log_in("ann")
+      if attempt < 5 { expect reply.status() == 200 }
+      if signs_out and reply.status() == 200 {
+        _ = as_user("ann").with_login(reply).post("/logout", "")
+      }
+    }
+
+    bo = try_log_in("bo")
+    expect bo.status() == 200 and act(as_user("bo").with_login(bo), "withdraw").status() == 200
+    expect record_withdrawal(log_in("mia"), cy).status() == 200
   })
 }
 
