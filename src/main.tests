@@ -436,6 +436,43 @@ test "on a full disk, all that a household can save is one withdrawal" with scen
   })
 }
 
+// Signs in as Ann several times at once, and calls every route in each session. `round` makes the
+// idempotency keys and the names that it tries to sign up with differ from other rounds'.
+fn use_every_route(round: Int) {
+  spellings = ["ann", "Ann", "ANN"]
+  logins = tasks.map_index(spellings.size, i => {
+    caller = anonymous().with_header("idempotency-key", "login {round} {i}")
+    caller.post("/login", "name={spellings[i]}&password=ann+password", :form)
+  })
+
+  _ = anonymous().post("/login", "name=ann&password=wrong", :form)
+  _ = anonymous().post("/signup", "name=ann{round}&password=ann+password", :form)
+  for i, login in logins.filter(reply => reply.status() == 200) {
+    session = as_user("ann").with_login(login)
+    _ = routes_that_save(session, "{round} {i}")
+    _ = session.with_header("idempotency-key", "logout {round} {i}").post("/logout", "")
+  }
+}
+
+test "on a full disk, one account soon runs out of ways to save anything that day" with scenarios {
+  set_time_limit(5m)
+  with_server(() => {
+    [ann, bo] = fill_panel(log_in("root"), ["ann", "bo"]) else panic("two have joined")
+    main_host().edit_disk(disk => disk.free_bytes = 0)
+    expect act(bo, "withdraw").status() == 200  // The store now knows that the disk is full.
+    for round in 0..20 { use_every_route(round) }
+
+    files = main_host().edit_disk(disk => copy disk.files)
+    for round in 20..30 {
+      use_every_route(round)
+      _ = routes_that_save(ann, "{round}")
+      wait(1h, jumps: 10)  // The store would save when her first session was last used.
+    }
+
+    expect main_host().edit_disk(disk => disk.files == files)
+  })
+}
+
 test "a household can't fill the store by repeating a request under new keys" with scenarios {
   with_server(() => {
     ann = register("ann", "north")
