@@ -1,7 +1,9 @@
 # Notes
 
 ## Open questions
-None.
+- **Should sign-ups be limited further?** On a full disk they use the reserve that withdrawals need, so
+  a stranger can still use it up, in an hour. Here they aren't, since anyone may sign up. A daily limit
+  on all sign-ups would make that slower, but would let a stranger keep new households out.
 
 ## Rules that must always hold
 1. No household stays past its maximum term.
@@ -19,6 +21,7 @@ None.
 ## Other rules
 - A household is an account, and anyone may sign up. Checking identities is the firm's job. No account
   can be removed, and no password can be reset.
+- Signing up isn't one of an account's 20 sign-ins a day. A restart sets every account's count back to 0.
 - A stay keeps the term and the rest that it began with.
 - A paused household doesn't hold its place, and its term keeps running. With a lookahead, it counts if
   it's back by then.

@@ -34,12 +34,19 @@ In another shell:
   catches up. Only restoring a backup undoes that.
 - *A long lookahead* makes the panel larger than its targets, since members overlap with their
   replacements. One of half a term can double it, and a longer one can multiply it many times.
+- *A disk that stays full.* Signing up, in and out, withdrawing and small changes by staff then share a
+  reserve of about 1 MB. It lasts for about 1,000 sign-ins or sign-ups, or about 4,000 withdrawals of
+  households with short histories. After that, withdrawals get 507 too, until you make room. One account's
+  sign-ins take 50 days to use it up, but 50 accounts can do it in a day, and one address's sign-ups in an hour.
 
 ## Routes
 
 Anyone can `POST /signup` and `/login` with a `name` and a `password`, and then `/logout`. Each role
 can do all that the ones above it can. Dates look like 2027-03-01. A list takes `limit` (up to
 10,000) and `cursor`, and goes on until its `next` is null. A refusal is `{"error":…,"message":…}`.
+
+An account can sign in 20 times a day. After that, `/login` gets 429 until midnight UTC, though the
+sessions that it has go on working. Wrong passwords don't count.
 
 | Role | Route | What it does |
 |-|-|-|

@@ -3,12 +3,17 @@ import error
 import json { Json }
 import server/http { Anyone, NoLimit, Request, Response, SignedIn }
 import server/members
+import server/saved_state { Draft }
 import server/verbs { Verbs }
 import ./access { Manager, Role }
-import ./state { database }
+import ./calendar
+import ./state { database, SignIns, State }
 
 // A round reads every household while other writers wait, so their number has a limit.
 pub const max_accounts = 200_000
+
+// On a full disk, signing in or out takes some of the reserve that withdrawals need.
+const max_daily_sign_ins = 20
 
 pub fn add_routes(edit router: http.Router<Text>) {
   router.write("POST /logout", log_out)
@@ -21,13 +26,30 @@ pub fn add_routes(edit router: http.Router<Text>) {
   })
 }
 
-// server/members limits the rate of these two itself.
+// server/members limits the rate of sign-ups, and of wrong passwords.
 fn sign_up(_: Anyone<NoLimit>, request: Request) -> Response {
   members.sign_up_by_name(request, database)
 }
 
 fn log_in(_: Anyone<NoLimit>, request: Request) -> Response {
-  members.log_in_by_name(request, database)
+  login = members.login_in(request, "name")
+  members.log_in(request, login, database, (Draft { state, tx }, member) => {
+    // This only runs once the password has matched, so a stranger can't use up the count.
+    count_sign_in(edit state, member.id, tx.now)
+    http.json_of(200, member)
+  })
+}
+
+// This goes by the clock's day, since the panel's date can stand still for years.
+fn count_sign_in(edit state: State, id: Str, now: Moment) {
+  day = calendar.day_of(now)
+  count = if state.sign_ins.get(id) is some(latest) and latest.on == day { latest.count } else { 0 }
+  if count >= max_daily_sign_ins {
+    refusal = error.new(429, "this account has signed in too often today", code: "too_many")
+    fail error.with_retry_after(refusal, calendar.date_of(day).start_of_day() + 24h - now)
+  }
+
+  state.sign_ins.put(id, SignIns { on: day, count: count + 1 })
 }
 
 fn log_out(caller: SignedIn<Text>, request: Request) -> Response {

@@ -131,6 +131,49 @@ test "staff give out roles up to their own, and can take them back" with scenari
   })
 }
 
+test "an account can sign in 20 times a day, and its sessions go on working" with scenarios {
+  with_server(() => {
+    _ = register("ann", "north")
+    replies = tasks.map_index(30, _ => try_log_in("ann"))
+    expect replies.count(reply => reply.status() == 200) == 20
+
+    refusal = try_log_in("ann")
+    expect refusal.status() == 429 and refusal.text_at("error") == "too_many"
+    for reply in replies.filter(reply => reply.status() == 200) {
+      expect act(as_user("ann").with_login(reply), "withdraw").status() == 200
+    }
+
+    seconds = refusal.header("retry-after").to_int() else panic("it's a number")
+    move_clock(Duration.from_seconds(seconds) - 1m)
+    expect try_log_in("ann").status() == 429
+    move_clock(1m)
+    expect try_log_in("ann").text_at("name") == "ann"
+  })
+}
+
+test "wrong passwords don't use up an account's sign-ins" with scenarios {
+  with_server(() => {
+    _ = sign_up("ann")
+    for _ in 0..25 {
+      expect anonymous().post("/login", "name=ann&password=wrong", :form).status() == 401
+    }
+
+    for _ in 0..20 { expect try_log_in("ann").status() == 200 }
+  })
+}
+
+test "sign-ins come back each day, even while the panel's date stands still" with scenarios {
+  with_server(() => {
+    move_clock(day * 1_000)
+    _ = register("ann", "north")
+    move_clock(day * -1_000)
+    for _ in 0..2 {
+      for _ in 0..20 { expect try_log_in("ann").status() == 200 }
+      move_clock(day)
+    }
+  })
+}
+
 // The least role that may use each route, as README.md has it. Anyone may use one with none.
 table least_role(route: Str) -> Role? {
   "POST /signup"              => none
@@ -437,7 +480,7 @@ test "on a full disk, all that a household can save is one withdrawal" with scen
 }
 
 // Signs in as Ann several times at once, and calls every route in each session. `round` makes the
-// idempotency keys and the names that it tries to sign up with differ from other rounds'.
+// idempotency keys differ from other rounds'.
 fn use_every_route(round: Int) {
   spellings = ["ann", "Ann", "ANN"]
   logins = tasks.map_index(spellings.size, i => {
@@ -446,7 +489,6 @@ fn use_every_route(round: Int) {
   })
 
   _ = anonymous().post("/login", "name=ann&password=wrong", :form)
-  _ = anonymous().post("/signup", "name=ann{round}&password=ann+password", :form)
   for i, login in logins.filter(reply => reply.status() == 200) {
     session = as_user("ann").with_login(login)
     _ = routes_that_save(session, "{round} {i}")
@@ -461,6 +503,7 @@ test "on a full disk, one account soon runs out of ways to save anything that da
     main_host().edit_disk(disk => disk.free_bytes = 0)
     expect act(bo, "withdraw").status() == 200  // The store now knows that the disk is full.
     for round in 0..20 { use_every_route(round) }
+    wait(1h, jumps: 10)  // The store rewrites its reserve once, even if nobody calls it.
 
     files = main_host().edit_disk(disk => copy disk.files)
     for round in 20..30 {

@@ -31,12 +31,17 @@ pub HouseholdIndexes is store.Indexes<Text, Household> {
   }
 }
 
+pub data SignIns { on: Day, count: Int }
+
 pub type State {
   // A household's key is the id of its account.
   pub households: store.Table<Text, Household, store.InMemory, HouseholdIndexes> = store.Table(),
   pub policy: Policy = Policy {},
   pub targets: Targets = Targets {},
   pub readonly last_change_on: Day = 0,
+
+  // How often each account signed in, on the last day that it did.
+  pub sign_ins: store.Table<Text, SignIns, store.Unsaved> = store.Table(),
 }
 
 pub State is store.Tables
@@ -79,7 +84,7 @@ pub State is saved_state.Stored {
 
   fn rules(before: State, after: State, edit tx: Tx) {
     // A new table won't compile until it's listed here.
-    State { households, policy, targets: _, last_change_on } = after
+    State { households, policy, targets: _, last_change_on, sign_ins: _ } = after
     today = before.today(tx.now)
 
     date_is_today = last_change_on == today and today >= before.last_change_on
