@@ -31,12 +31,24 @@ fn sign_up(_: Anyone<NoLimit>, request: Request) -> Response {
   members.sign_up_by_name(request, database)
 }
 
+// The fields that a sign-up replies with. A Member's own JSON has another name for `disabled`.
+data Account is Json {
+  id: Text,
+  name: Text,
+  role: Int,
+  disabled: Bool,
+  invited: Bool,
+  guest: Bool,
+  unconfirmed: Bool,
+}
+
 fn log_in(_: Anyone<NoLimit>, request: Request) -> Response {
   login = members.login_in(request, "name")
   members.log_in(request, login, database, (Draft { state, tx }, member) => {
     // This only runs once the password has matched, so a stranger can't use up the count.
     count_sign_in(edit state, member.id, tx.now)
-    http.json_of(200, member)
+    members.Member { id, name, role, disabled, invited, guest, unconfirmed } = member
+    http.json_of(200, Account { id, name, role, disabled, invited, guest, unconfirmed })
   })
 }
 

@@ -131,6 +131,14 @@ test "staff give out roles up to their own, and can take them back" with scenari
   })
 }
 
+test "signing in replies as signing up does, with another token" with scenarios {
+  with_server(() => {
+    first = anonymous().post("/signup", "name=ann&password=ann+password", :form)
+    second = try_log_in("ann")
+    expect second.body == first.body.replace(first.text_at("token"), second.text_at("token"))
+  })
+}
+
 test "an account can sign in 20 times a day, and its sessions go on working" with scenarios {
   with_server(() => {
     _ = register("ann", "north")
