@@ -166,6 +166,12 @@ fn main() {
   )
   _ = call(api, "PATCH", "/policy", `{"monthly_turnover_limit":5000}`)
 
+  // The month's turnover limit is now used up, but that doesn't stop a withdrawal.
+  first =
+    call(api, "GET", "/membership/{today}?limit=1").at("members").item(0).at("household").text()
+  left = call(api, "POST", "/households/{first}/withdrawal", `{"reason":"gone"}`)
+  expect_count("records", left.at("recorded_withdrawals").items().count(), 1)
+
   // It's all really on the disk.
   saved = call(api, "GET", "/balance").root().json()
   _ = exec.stop(server, :kill, 0s)
