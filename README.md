@@ -110,28 +110,35 @@ offer counts as a filled place.
   when the limit is lowered. A stay that ends before its term is one of those, or a withdrawal. That a
   retirement is accepted when its month has room is only tested.
 - *Leaving.* Withdrawing can't fail for any stored household. It leaves the household with no offer,
-  out of the pool, and out of the membership of that day and every later one. That the route saves it,
+  out of the pool, and out of the membership of that day and every later one. That the routes save it,
   even when the disk is full, is only tested. Running short of memory has only been tried by hand.
 - *The past.* The service's date never goes back, and no change alters who was a member on an earlier
   day, or a member's profile on that day. That the date follows the clock, and that
   `GET /membership` reports what's stored, are only tested.
 - *Answering for oneself.* Only a household itself registers, sets its profile, accepts, declines,
-  pauses, resumes, withdraws or volunteers. That signing in finds the right one is only tested.
+  pauses, resumes or volunteers. That signing in finds the right account and role is only tested.
+- *Recorded withdrawals.* Anyone else who withdraws a household is a manager or an admin, and adds one
+  record, with that day's date and their own name. The household is otherwise just as its own withdrawal
+  would have left it. No record is added in any other way, or is ever changed or removed. That the reason
+  is the one that was sent, and what the routes show of a record, are only tested.
 
 The proofs that are about all rows at once start from an empty store: the turnover limit, that no
 household is both invited and a member, and that any can withdraw. Nothing tests older data for those
 when the server starts.
 
 **Also checked on every change,** which isn't saved if it breaks one: the rules in src/state.stet, on
-the date, the past, new stays, new offers, answering for oneself and the turnover limit.
+the date, the past, new stays, new offers, answering for oneself, withdrawals' records and the turnover limit.
 
 **Only tested**
 - The reports, the choice of surplus members, that the hourly round runs, and what survives a crash.
 - That, apart from signing up, in and out, no route lets a household store a second row, or save more
   than one withdrawal on a full disk.
+- The limit on sign-ins, and that others can leave on a full disk after one account has tried 1,500.
+  How long the reserve lasts was measured by hand, on a simulated disk.
+- That data from before withdrawals could be recorded still opens.
 - Who may use each route, which is tried for every route and every role.
 - That a household can't see another. Its replies are compared with and without another household's
   registering, moving, accepting or withdrawing. Whether it's invited does depend on the others.
-- Rounds of invitations and of retirements, pauses, planned retirements and each day's membership are
-  compared with a plain model, with a lookahead and across a new year.
+- Rounds of invitations and of retirements, pauses, withdrawals, planned retirements and each day's
+  membership are compared with a plain model, with a lookahead and across a new year.
 - test/run.stet runs the built server with 200,000 households, where a round takes about 0.1 s.
