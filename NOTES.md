@@ -1,9 +1,7 @@
 # Notes
 
 ## Open questions
-- **Should sign-ups be limited further?** On a full disk they use the reserve that withdrawals need, so
-  a stranger can still use it up, in an hour. Here they aren't, since anyone may sign up. A daily limit
-  on all sign-ups would make that slower, but would let a stranger keep new households out.
+None.
 
 ## Rules that must always hold
 1. No household stays past its maximum term.
@@ -17,10 +15,18 @@
 8. A household is only withdrawn by itself, or by a manager or admin whose record of it is kept for good.
 9. A recorded withdrawal leaves the same membership, pool, rest and turnover count as the household's
    own would.
+10. A rotation never gives a household less than the minimum stay or the notice, and changes nothing
+    but the leaving dates that it reports.
+11. A rotation never adds a departure to a month that has `max_departures` already, or takes one from a
+    month that has that many or fewer.
+12. Unless it reached its `limit`, a rotation leaves a month crowded only if none of its members could
+    be moved.
 
 ## Other rules
 - A household is an account, and anyone may sign up. Checking identities is the firm's job. No account
   can be removed, and no password can be reset.
+- Sign-ups are only limited by address, even though on a full disk they use the reserve that
+  withdrawals need.
 - Signing up isn't one of an account's 20 sign-ins a day. A restart sets every account's count back to 0.
 - A stay keeps the term and the rest that it began with.
 - A paused household doesn't hold its place, and its term keeps running. With a lookahead, it counts if
@@ -51,6 +57,10 @@
 - A round of retirements only runs when a manager asks, and takes effect that day. It takes the
   longest-serving first. It doesn't count offers, or count or retire members who are paused, have a
   retirement planned or leave within the lookahead.
+- A departure counts in the month of its `leaves_on`, the first day off the panel. A household with two
+  stays that end in one month counts twice. One that has already left counts in the groups that it has today.
+- A rotation's retirement stands if the household pauses, resumes or changes its profile, and a later
+  rotation doesn't move it again. `DELETE /rotation` needs no notice, and takes back no offer to a replacement.
 - The limits are 200,000 accounts, 1,000 regions, 5,000 households in a round and 60 months in a forecast.
   A region's name can have 64 bytes. A round whose households' histories pass 64 MiB gets 413, until a
   manager runs smaller ones. That takes thousands of households that edited their profiles daily as members.
