@@ -944,6 +944,33 @@ test "a day becomes final at midnight, even if nobody changes anything" with sce
   })
 }
 
+test "a rotation's minimum stay and notice are each from 1 to 36,500 days" with scenarios {
+  with_server(() => {
+    root = log_in("root")
+    for setting in ["rotation_min_stay_days", "rotation_notice_days"] {
+      statuses = [0, 1, 36_500, 36_501].map(
+        days => root.patch("/policy", json.object().put(setting, days).finish()).status()
+      )
+      expect statuses == [400, 200, 200, 400] and root.get("/policy").int_at(setting) == 36_500
+    }
+  })
+}
+
+// A build from before rotations wrote this on 2027-01-07, when Ann, Bo and Cy joined. Ann's
+// retirement is planned for 2028-06-15, and the turnover limit is 2.
+const before_rotations: [u8] = embed "../test/old_data/before_rotations.1"
+
+test "data from before rotations opens with the default settings" with scenarios {
+  environment: List<Str> = ["DATA=old", "ADMIN_NAME=root", "ADMIN_PASSWORD=root password"]
+  scenarios.run(main, settings: environment, files: [("old/state.1", before_rotations)], () => {
+    root = log_in("root")
+    policy = root.get("/policy")
+    expect policy.int_at("rotation_min_stay_days") == 180
+    expect policy.int_at("rotation_notice_days") == 30
+    expect root.get("/departures").text_at("departures.0.leaves_on") == "2028-06-15"
+  })
+}
+
 // A customer is one member of the panel. On the way, it uses the routes that need a certain state.
 fn set_up_customer(name: Str) -> Customer {
   (owner, spare, root) = (register(name, "north"), log_in(name), log_in("root"))

@@ -15,6 +15,8 @@ pub data Policy {
   lookahead_days: Lookahead = 0,  // A member is replaced this long before it leaves.
   monthly_turnover_limit: Households = 0,  // Early retirements in each calendar month.
   invites_hourly: Bool = true,  // If not, a round only runs when a manager asks for one.
+  rotation_min_stay_days: Days = 180,  // A rotation cuts no stay shorter than this.
+  rotation_notice_days: Days = 30,  // It plans each retirement at least this far ahead.
 }
   // Otherwise new members would never be counted, and the whole pool would be invited.
   where lookahead_days < max_stay_days, "lookahead_days must be less than max_stay_days"
