@@ -23,10 +23,7 @@ data Serving { profile: Profile, end: Day, ending: Ending, is_member_by_month: L
 
 // Begins with this month, and leaves out those who have already gone.
 pub fn by_month(state: State, today: Day, count: Size) -> List<Month> {
-  months = List.filled_by(count, ahead => {
-    calendar.month_of(today).plus_months(ahead) else panic("the year 10000 is far off")
-  })
-
+  months = List.filled_by(count, ahead => calendar.month_after(today, ahead))
   last_days = months.map(month => month.last_day().day_number())
   var serving = List<Serving>()
   for row in state.households.all() {

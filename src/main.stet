@@ -17,6 +17,7 @@ import ./manager_routes
 import ./panel
 import ./policy_routes
 import ./report_routes
+import ./rotation_routes
 import ./state { database }
 
 fn add_routes(edit router: http.Router<Text>) {
@@ -25,6 +26,7 @@ fn add_routes(edit router: http.Router<Text>) {
   manager_routes.add_routes(edit router)
   policy_routes.add_routes(edit router)
   report_routes.add_routes(edit router)
+  rotation_routes.add_routes(edit router)
   router.health("/healthz", () => true)
   router.background(() => jobs.every(database, "invite", 1h, panel.hourly_round))
 }

@@ -2,6 +2,7 @@
 // 2027-03-01 at 09:00 UTC.
 import json
 import tasks
+import time
 import server/access_test { Customer }
 import server/request_search
 import server/two_worlds
@@ -956,6 +957,90 @@ test "a rotation's minimum stay and notice are each from 1 to 36,500 days" with 
   })
 }
 
+// Moves the clock on to that date, and signs root in again.
+fn skip_to(date: Str) -> TestClient {
+  wanted = time.Date.parse(date) else panic("it's a date")
+  today =
+    time.Date.parse(log_in("root").get("/balance").text_at("counted_on")) else panic("so is this")
+  move_clock(day * (wanted.day_number() - today.day_number()))
+  log_in("root")
+}
+
+// These join on 2027-03-31, so each is due to leave on 2029-03-30. The turnover limit is 2. The
+// scene is given root, and the households.
+fn with_cohort(
+  scene: fn(TestClient, List<TestClient>),
+  names: [Str] = ["ann", "bo", "cy", "di", "ed"],
+) {
+  with_server(() => {
+    root = skip_to("2027-03-31")
+    set_policy(root, `{"monthly_turnover_limit":2}`)
+    scene(root, fill_panel(root, names))
+  })
+}
+
+fn preview_rotation(manager: TestClient, max_departures: Int = 2) -> Reply {
+  manager.get("/rotation?max_departures={max_departures}")
+}
+
+fn name_of(manager: TestClient, id: Str) -> Text {
+  listed = json.parse(manager.get("/households").body)
+  for entry in listed.at("households").items() {
+    if entry.at("household").at("id").text() == id { return entry.at("name").text() }
+  }
+
+  panic("the household is listed")
+}
+
+// A rotation's retirements, each as a name and a date.
+fn moves_in(manager: TestClient, reply: Reply) -> List<Text> {
+  List.filled_by(reply.int_at("retirements.size"), i => {
+    name = name_of(manager, reply.text_at("retirements.{i}.household"))
+    leaves_on = reply.text_at("retirements.{i}.leaves_on")
+    "{name} {leaves_on}"
+  })
+}
+
+const usual_moves: List<Text> = ["ed 2029-02-28", "di 2029-02-28", "cy 2029-01-30"]
+
+test "a preview shows the retirements and each month's departures, and saves nothing"
+    with scenarios {
+  with_cohort((root, _) => {
+    forecast = root.get("/forecast?months=60").body
+    reply = preview_rotation(root)
+    expect moves_in(root, reply) == usual_moves and reply.int_at("excess") == 0
+    expect List.filled_by(reply.int_at("months.size"), i => reply.json_at("months.{i}")) == [
+      `{"month":"2029-01","before":0,"after":1}`,
+      `{"month":"2029-02","before":0,"after":2}`,
+      `{"month":"2029-03","before":5,"after":2}`,
+    ]
+
+    expect moves_in(root, root.get("/rotation?max_departures=2&limit=1")) == usual_moves[..1]
+    expect root.get("/forecast?months=60").body == forecast
+  })
+}
+
+test "a rotation gives the minimum stay and the notice, to the day" with scenarios {
+  with_cohort((root, homes) => {
+    cy = id_of(homes[2])
+    set_policy(root, `{"rotation_min_stay_days":700}`)
+    reply = preview_rotation(root)
+    expect moves_in(root, reply) == usual_moves[..2] and reply.int_at("excess") == 1
+    set_policy(root, `{"rotation_min_stay_days":701}`)
+    expect moves_in(root, preview_rotation(root)) == []
+
+    set_policy(root, `{"rotation_min_stay_days":180}`)
+    later = skip_to("2028-12-31")
+    expect moves_in(later, preview_rotation(later)) == usual_moves
+    move_clock(day)
+    expect moves_in(later, preview_rotation(later)) == usual_moves[..2]
+
+    // Neither setting binds a manager.
+    set_policy(later, `{"rotation_min_stay_days":701}`)
+    expect later.put("/households/{cy}/retirement", `{"leaves_on":"2029-01-01"}`).status() == 204
+  })
+}
+
 // A build from before rotations wrote this on 2027-01-07, when Ann, Bo and Cy joined. Ann's
 // retirement is planned for 2028-06-15, and the turnover limit is 2.
 const before_rotations: [u8] = embed "../test/old_data/before_rotations.1"
@@ -988,13 +1073,14 @@ fn set_up_customer(name: Str) -> Customer {
   expect act(owner, "pause", `{}`).status() == 200 and act(owner, "resume").status() == 200
   tomorrow = root.get("/balance").text_at("counted_on")
   expect retire(root, owner, tomorrow) == 204 and cancel_retirement(root, owner) == 204
+  expect preview_rotation(root, 1).status() == 200
 
   Customer {
     people: [owner],
     staff: [root],
     staff_only: [
       "/roles", "/policy", "/targets", "/invitations", "/retirements", "/households/*",
-      "/membership/*", "/balance", "/forecast", "/departures",
+      "/membership/*", "/balance", "/forecast", "/departures", "/rotation",
     ],
     leavers: [(spare, spare.new_request("POST", "/logout", ""))],
   }

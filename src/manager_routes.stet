@@ -7,7 +7,7 @@ import server/rules
 import server/verbs { Verbs }
 import ./access { Manager, Role }
 import ./household { RecordedWithdrawal, Status, WithdrawalReason }
-import ./panel
+import ./panel { RoundSize }
 import ./state { database }
 import ./turnover
 import ./views { HouseholdView, PageSize }
@@ -47,7 +47,6 @@ fn list_households(_: Manager, request: Request, wanted: Wanted) -> Households {
   Households { households, next: page.next }
 }
 
-type RoundSize = Int where 1 <= it <= panel.max_round
 data Round is Json { limit: RoundSize = panel.max_round }
 data Chosen is Json { households: List<Text> }
 

@@ -12,6 +12,8 @@ import ./state { State }
 // Other writers wait for a change, so one round changes at most this many households.
 pub const max_round = 5_000
 
+pub type RoundSize = Int where 1 <= it <= max_round
+
 // The gaps that invitations have to fill. Members count if they'll still be on the panel on
 // `counted_on`, and an unanswered offer counts as a filled place.
 pub data Balance { counted_on: Day, members_only: Gaps, with_offers: Gaps }

@@ -1,7 +1,7 @@
 // One spell on the panel.
 import server/store
 import ./calendar { Day }
-import ./policy { Days }
+import ./policy { Days, Policy }
 
 pub type Ending = term_over | retired | withdrew
 
@@ -81,6 +81,11 @@ pub fn Stay.has_choices_of(self, earlier: Stay) -> Bool {
 
 // The last day that the term allows is the one before this.
 pub fn Stay.term_end(self) -> Int { @start + @term_days }
+
+// A rotation that runs today can't end the stay before this.
+pub fn Stay.first_rotation_day(self, today: Day, policy: Policy) -> Int {
+  max(@start + policy.rotation_min_stay_days, today + policy.rotation_notice_days)
+}
 
 pub fn Stay.end_on(edit self, day: Day, ending: Ending) {
   proved require @start <= day <= @term_end()

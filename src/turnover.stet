@@ -91,6 +91,6 @@ spec fn retires_just(ids: [Text], after: State, before: State, today: Day) -> Bo
   }
 }
 
-fn room_in(state: State, month: YearMonth) -> Int {
+pub fn room_in(state: State, month: YearMonth) -> Int {
   state.policy.monthly_turnover_limit - state.retirements_in(month)
 }

@@ -1,0 +1,19 @@
+// How managers spread out the departures.
+import server/http { Request }
+import server/verbs { Verbs }
+import ./access { Manager }
+import ./panel { RoundSize, max_round }
+import ./rotation
+import ./state { database }
+
+pub fn add_routes(edit router: http.Router<Text>) { router.read("GET /rotation", preview) }
+
+type MaxDepartures = Int where 1 <= it <= 1_000_000
+data Preview is http.Query { max_departures: MaxDepartures, limit: RoundSize = max_round }
+
+fn preview(_: Manager, request: Request, wanted: Preview) -> rotation.Plan {
+  now = Clock.now()
+  database.read(request, state => {
+    rotation.plan(state, state.today(now), wanted.max_departures, wanted.limit)
+  })
+}
