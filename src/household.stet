@@ -269,13 +269,13 @@ pub spec fn Household.is_retired_on(self, day: Int) -> Bool {
   any stay in @stays { stay.ending is :retired and stay.end == day }
 }
 
-pub fn Household.plan_retirement(edit self, today: Day, day: Day) {
+pub fn Household.plan_retirement(edit self, today: Day, day: Day, by_rotation: Bool = false) {
   claim if succeeds and day == today { @is_just_retired(old self, today) }
   claim @has_same_past(old self, today)
 
   term_end = @current_stay(today)?.term_end() else fail Refusal.not_on_panel
   if not (today <= day < term_end) { fail Refusal.bad_date }
-  @stays[@stays.size - 1].end_on(day, :retired)
+  @stays[@stays.size - 1].end_on(day, :retired, by_rotation)
 }
 
 // A retirement that has taken effect can't be undone.

@@ -1041,6 +1041,135 @@ test "a rotation gives the minimum stay and the notice, to the day" with scenari
   })
 }
 
+fn rotate(manager: TestClient, max_departures: Int = 2) -> Reply {
+  manager.post("/rotation", json.object().put("max_departures", max_departures).finish())
+}
+
+// The names of those whose departures have `by_rotation`, in alphabetical order.
+fn leaving_by_rotation(manager: TestClient) -> List<Text> {
+  reply = manager.get("/departures")
+  var names = List<Text>()
+  for i in 0..reply.int_at("departures.size") {
+    if reply.json_at("departures.{i}.by_rotation") == "false" { continue }
+    names.push(name_of(manager, reply.text_at("departures.{i}.member.household")))
+  }
+
+  names.sorted()
+}
+
+test "a rotation saves what its preview showed, and a second one plans nothing" with scenarios {
+  with_cohort((root, homes) => {
+    [_, _, _, di, ed] = homes else panic("five have joined")
+    preview = preview_rotation(root)
+    reply = rotate(root)
+    expect reply.status() == 200 and reply.body == preview.body
+    expect ["leaves_on", "ending", "rested_on"].map(
+      it => ed.get("/household").text_at("stays.0.{it}")
+    ) == ["2029-02-28", "retired", "2030-02-28"]
+    expect moves_in(root, rotate(root)) == []
+
+    departures = root.get("/departures").body
+    set_policy(root, `{"rotation_min_stay_days":36500,"rotation_notice_days":36500}`)
+    expect root.get("/departures").body == departures
+    expect act(ed, "pause", `{}`).status() == 200 and act(di, "withdraw").status() == 200
+    expect leaving_by_rotation(root) == ["cy", "ed"]
+  })
+}
+
+test "a rotation stops at its limit, and the next goes on from there" with scenarios {
+  with_cohort((root, _) => {
+    reply = root.post("/rotation", `{"max_departures":2,"limit":1}`)
+    expect moves_in(root, reply) == usual_moves[..1] and reply.int_at("excess") == 2
+    expect moves_in(root, rotate(root)) == usual_moves[1..]
+  })
+}
+
+test "a rotation keeps to the turnover limit, and counts against it" with scenarios {
+  with_cohort((root, _) => {
+    set_policy(root, `{"monthly_turnover_limit":0}`)
+    reply = rotate(root)
+    expect reply.status() == 200 and moves_in(root, reply) == [] and reply.int_at("excess") == 3
+
+    set_policy(root, `{"monthly_turnover_limit":1}`)
+    expect moves_in(root, rotate(root)) == ["ed 2029-02-28", "di 2029-01-30", "cy 2028-12-30"]
+    expect root.patch("/policy", `{"monthly_turnover_limit":0}`).status() == 409
+  })
+}
+
+test "a rotation shares a month's losses among the groups" with scenarios {
+  with_cohort(
+    (root, homes) => {
+      for home in homes[..2] { expect put_profile(home, "south", 1, 1950).status() == 200 }
+      for home in homes[2..] { expect put_profile(home, "north", 2, 1970).status() == 200 }
+      set_policy(root, `{"monthly_turnover_limit":3}`)
+      expect moves_in(root, rotate(root, 3)) == ["flo 2029-02-28", "bo 2029-02-28", "ed 2029-02-28"]
+    },
+    names: ["ann", "bo", "cy", "di", "ed", "flo"],
+  )
+}
+
+test "a rotation moves a paused member, and not one with a retirement planned" with scenarios {
+  with_cohort((root, homes) => {
+    [ann, _, _, di, ed] = homes else panic("five have joined")
+    expect retire(root, ann, "2029-02-10") == 204 and act(ed, "pause", `{}`).status() == 200
+    reply = rotate(root)
+    expect moves_in(root, reply) == ["ed 2029-02-28", "di 2029-01-30"]
+    expect reply.json_at("months.1") == `{"month":"2029-02","before":1,"after":2}`
+    expect leaving_by_rotation(root) == ["di", "ed"]
+
+    expect retire(root, di, "2029-01-30") == 204 and leaving_by_rotation(root) == ["ed"]
+    expect cancel_retirement(root, ed) == 204 and leaving_by_rotation(root) == []
+  })
+}
+
+test "a retirement that has happened is one of its month's departures, and a withdrawal isn't"
+    with scenarios {
+  with_cohort((_, _) => {
+    root = skip_to("2029-02-05")
+    set_policy(root, `{"monthly_turnover_limit":5,"rotation_notice_days":1}`)
+    expect retire(root, log_in("ann"), "2029-02-05") == 204
+    expect act(log_in("bo"), "withdraw").status() == 200
+
+    move_clock(day * 5)
+    (tight, loose) = (rotate(root, 1), rotate(root, 2))
+    expect moves_in(root, tight) == [] and tight.int_at("excess") == 2
+    expect moves_in(root, loose) == ["ed 2029-02-28"] and loose.int_at("excess") == 0
+  })
+}
+
+test "a rotation's numbers have to be in range" with scenarios {
+  (most, limit) = (each(0, 1, 1_000_000, 1_000_001), each(0, 1, 5_000, 5_001))
+  with_server(() => {
+    root = log_in("root")
+    status = if most is 1 | 1_000_000 and limit is 1 | 5_000 { 200 } else { 400 }
+    body = json.object().put("max_departures", most).put("limit", limit).finish()
+    expect root.post("/rotation", body).status() == status
+    expect root.get("/rotation?max_departures={most}&limit={limit}").status() == status
+    expect root.get("/rotation").status() == 400 and root.post("/rotation", `{}`).status() == 400
+  })
+}
+
+test "two rotations and a withdrawal at the same time move nobody twice" with scenarios {
+  with_cohort((root, homes) => {
+    replies = simulate(only: [], () => tasks.map_index(3, i => {
+      if i < 2 { rotate(root) } else { act(homes[4], "withdraw") }
+    }))
+
+    expect replies[2].status() == 200 and status_of(homes[4]) == "withdrawn"
+    moves = moves_in(root, replies[0]) + moves_in(root, replies[1])
+    expect moves == usual_moves or moves == ["di 2029-02-28", "cy 2029-02-28"]
+    expect leaving_by_rotation(root) == ["cy", "di"]
+  })
+}
+
+test "whatever fails, a rotation is saved whole or not at all" with scenarios {
+  with_cohort((root, _) => {
+    reply = simulate(() => rotate(root))
+    moved = leaving_by_rotation(root)
+    expect moved == ["cy", "di", "ed"] or (moved == [] and reply.end is not :status(200))
+  })
+}
+
 // A build from before rotations wrote this on 2027-01-07, when Ann, Bo and Cy joined. Ann's
 // retirement is planned for 2028-06-15, and the turnover limit is 2.
 const before_rotations: [u8] = embed "../test/old_data/before_rotations.1"
@@ -1073,7 +1202,7 @@ fn set_up_customer(name: Str) -> Customer {
   expect act(owner, "pause", `{}`).status() == 200 and act(owner, "resume").status() == 200
   tomorrow = root.get("/balance").text_at("counted_on")
   expect retire(root, owner, tomorrow) == 204 and cancel_retirement(root, owner) == 204
-  expect preview_rotation(root, 1).status() == 200
+  expect preview_rotation(root, 1).status() == 200 and rotate(root, 1).status() == 200
 
   Customer {
     people: [owner],

@@ -93,7 +93,7 @@ fn show_forecast(_: Analyst, request: Request, horizon: Horizon) -> Forecast {
 }
 
 data Deadline is http.Query { through: Date? }
-data Departure { member: Member, leaves_on: Date, ending: Ending }
+data Departure { member: Member, leaves_on: Date, ending: Ending, by_rotation: Bool }
 data Departures { departures: List<Departure>, next: Text? }
 Departures is Json { writes_null = true }
 
@@ -106,7 +106,8 @@ fn departures(_: Analyst, request: Request, deadline: Deadline, wanted: Page) ->
       stay = try household.current_stay(today)
       leaves_on = date_of(stay.end)
       if deadline.through is some(last) and leaves_on > last { return none }
-      some(Departure { member: member_on(today, id, household), leaves_on, ending: stay.ending })
+      member = member_on(today, id, household)
+      some(Departure { member, leaves_on, ending: stay.ending, by_rotation: stay.by_rotation })
     })
 
     Departures { departures: page.items, next: page.next }

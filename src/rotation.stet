@@ -15,6 +15,17 @@ pub data Month { month: YearMonth, before: Int, after: Int }
 pub data Plan { retirements: List<Retirement>, months: List<Month>, excess: Int }
 pub Plan is Json
 
+// Plans a rotation, and gives each of its households its retirement.
+pub fn run(edit state: State, today: Day, max_departures: Size, limit: Size) -> Plan {
+  planned = plan(state, today, max_departures, limit)
+  for retirement in planned.retirements {
+    day = retirement.leaves_on.day_number()
+    turnover.plan(edit state, retirement.household, today, day, by_rotation: true)
+  }
+
+  planned
+}
+
 pub fn plan(state: State, today: Day, max_departures: Size, limit: Size) -> Plan {
   Census { group_sizes, departures, candidates } = Census(state, today)
   panel = Panel {

@@ -1,12 +1,16 @@
 // How managers spread out the departures.
-import server/http { Request }
+import json { Json }
+import server/http { Request, Response }
 import server/verbs { Verbs }
 import ./access { Manager }
 import ./panel { RoundSize, max_round }
 import ./rotation
 import ./state { database }
 
-pub fn add_routes(edit router: http.Router<Text>) { router.read("GET /rotation", preview) }
+pub fn add_routes(edit router: http.Router<Text>) {
+  router.read("GET /rotation", preview)
+  router.write("POST /rotation", rotate)
+}
 
 type MaxDepartures = Int where 1 <= it <= 1_000_000
 data Preview is http.Query { max_departures: MaxDepartures, limit: RoundSize = max_round }
@@ -15,5 +19,14 @@ fn preview(_: Manager, request: Request, wanted: Preview) -> rotation.Plan {
   now = Clock.now()
   database.read(request, state => {
     rotation.plan(state, state.today(now), wanted.max_departures, wanted.limit)
+  })
+}
+
+data NewRotation is Json { max_departures: MaxDepartures, limit: RoundSize = max_round }
+
+fn rotate(caller: Manager, request: Request, wanted: NewRotation) -> Response {
+  database.write(request, caller, (state, tx) => {
+    plan = rotation.run(edit state, state.today(tx.now), wanted.max_departures, wanted.limit)
+    http.json_of(200, plan)
   })
 }

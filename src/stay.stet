@@ -14,6 +14,8 @@ pub type Stay {
   pub readonly start: Day,
   pub readonly end: Day,
   pub readonly ending: Ending = :term_over,
+  // Whether it ends in a retirement that a rotation planned.
+  pub readonly by_rotation: Bool = false,
   pub readonly term_days: Days,
   pub readonly rest_days: Days,
   pauses: List<Pause> = [],
@@ -87,10 +89,11 @@ pub fn Stay.first_rotation_day(self, today: Day, policy: Policy) -> Int {
   max(@start + policy.rotation_min_stay_days, today + policy.rotation_notice_days)
 }
 
-pub fn Stay.end_on(edit self, day: Day, ending: Ending) {
+pub fn Stay.end_on(edit self, day: Day, ending: Ending, by_rotation: Bool = false) {
   proved require @start <= day <= @term_end()
   proved require ending is not :term_over or day == @term_end()
 
   @end = day
   @ending = ending
+  @by_rotation = by_rotation
 }

@@ -9,15 +9,15 @@ import ./state { State, count_after_round }
 
 // `day` is the household's first day off the panel, and the retirement counts in that day's month.
 // This replaces any retirement that was planned for it.
-pub fn plan(edit state: State, id: Str, today: Day, day: Day) {
-  retire(edit state, id, today, day)
+pub fn plan(edit state: State, id: Str, today: Day, day: Day, by_rotation: Bool = false) {
+  retire(edit state, id, today, day, by_rotation)
   if room_in(state, calendar.month_of(day)) < 0 { fail Refusal.over_turnover_limit.to_error() }
 }
 
 // This leaves the turnover limit to its caller.
-fn retire(edit state: State, id: Str, today: Day, day: Day) {
+fn retire(edit state: State, id: Str, today: Day, day: Day, by_rotation: Bool = false) {
   var household = error.found(state.households.get(id))
-  household.plan_retirement(today, day) catch refusal { fail refusal.to_error() }
+  household.plan_retirement(today, day, by_rotation) catch refusal { fail refusal.to_error() }
   state.households.put(id, household)
 }
 
