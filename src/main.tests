@@ -1170,17 +1170,48 @@ test "whatever fails, a rotation is saved whole or not at all" with scenarios {
   })
 }
 
+// Returns the names of those whose retirements were canceled.
+fn cancel_rotation(manager: TestClient) -> List<Text> {
+  reply = manager.delete("/rotation")
+  expect reply.status() == 200
+  List.filled_by(reply.int_at("households.size"), i => {
+    name_of(manager, reply.text_at("households.{i}"))
+  })
+}
+
+test "canceling leaves the retirements that have happened, and those planned by hand"
+    with scenarios {
+  with_cohort((earlier, _) => {
+    expect moves_in(earlier, rotate(earlier, 1))
+      == ["ed 2029-02-28", "di 2029-01-30", "cy 2028-12-30", "bo 2028-11-30"]
+    power_loss()
+    start([])
+
+    root = skip_to("2028-11-30")
+    [bo, cy, di, ed] = [log_in("bo"), log_in("cy"), log_in("di"), log_in("ed")]
+    expect retire(root, di, "2029-01-30") == 204
+    expect cancel_rotation(root) == ["cy", "ed"]
+    expect [bo, cy, di, ed].map(home => home.get("/household").text_at("stays.0.leaves_on"))
+      == ["2028-11-30", "2029-03-30", "2029-01-30", "2029-03-30"]
+    expect status_of(bo) == "resting" and leaving_by_rotation(root) == []
+    expect cancel_rotation(root) == []
+  })
+}
+
 // A build from before rotations wrote this on 2027-01-07, when Ann, Bo and Cy joined. Ann's
 // retirement is planned for 2028-06-15, and the turnover limit is 2.
 const before_rotations: [u8] = embed "../test/old_data/before_rotations.1"
 
-test "data from before rotations opens with the default settings" with scenarios {
+test "data from before rotations opens with the default settings, and none to cancel"
+    with scenarios {
   environment: List<Str> = ["DATA=old", "ADMIN_NAME=root", "ADMIN_PASSWORD=root password"]
   scenarios.run(main, settings: environment, files: [("old/state.1", before_rotations)], () => {
     root = log_in("root")
     policy = root.get("/policy")
     expect policy.int_at("rotation_min_stay_days") == 180
     expect policy.int_at("rotation_notice_days") == 30
+    expect leaving_by_rotation(root) == [] and cancel_rotation(root) == []
+    expect moves_in(root, rotate(root, 1)) == ["cy 2028-12-06"] and cancel_rotation(root) == ["cy"]
     expect root.get("/departures").text_at("departures.0.leaves_on") == "2028-06-15"
   })
 }
@@ -1203,6 +1234,7 @@ fn set_up_customer(name: Str) -> Customer {
   tomorrow = root.get("/balance").text_at("counted_on")
   expect retire(root, owner, tomorrow) == 204 and cancel_retirement(root, owner) == 204
   expect preview_rotation(root, 1).status() == 200 and rotate(root, 1).status() == 200
+  expect root.delete("/rotation").status() == 200
 
   Customer {
     people: [owner],

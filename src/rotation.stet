@@ -61,3 +61,22 @@ fn count_months(panel: Panel, moves: [Move], today: Day) -> List<Month> {
 
   months.filter(month => month.after > 0)
 }
+
+data Planned { id: Text, leaves_on: Day, number: Int }
+
+// Cancels the retirements that rotations planned and that are still to come, soonest first and then
+// first registered. Returns their households' ids.
+pub fn cancel(edit state: State, today: Day, limit: Size) -> List<Text> {
+  var planned = List<Planned>()
+  for row in state.households.all() {
+    household = row.value()
+    if household.current_stay(today) is some(stay) and stay.by_rotation {
+      planned.push(Planned { id: row.key(), leaves_on: stay.end, number: household.number })
+    }
+  }
+
+  planned.sort_by(it => (it.leaves_on, it.number))
+  ids = planned.first_items(limit).map(it => copy it.id)
+  for id in ids { turnover.cancel(edit state, id, today) }
+  ids
+}

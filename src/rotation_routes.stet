@@ -10,6 +10,7 @@ import ./state { database }
 pub fn add_routes(edit router: http.Router<Text>) {
   router.read("GET /rotation", preview)
   router.write("POST /rotation", rotate)
+  router.write("DELETE /rotation", cancel)
 }
 
 type MaxDepartures = Int where 1 <= it <= 1_000_000
@@ -28,5 +29,14 @@ fn rotate(caller: Manager, request: Request, wanted: NewRotation) -> Response {
   database.write(request, caller, (state, tx) => {
     plan = rotation.run(edit state, state.today(tx.now), wanted.max_departures, wanted.limit)
     http.json_of(200, plan)
+  })
+}
+
+data Canceled is Json { households: List<Text> }
+
+fn cancel(caller: Manager, request: Request) -> Response {
+  database.write(request, caller, (state, tx) => {
+    households = rotation.cancel(edit state, state.today(tx.now), max_round)
+    http.json_of(200, Canceled { households })
   })
 }
