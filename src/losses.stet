@@ -4,43 +4,49 @@
 // million scores.
 pub type Groups = [Int; 3]
 
-// A group's departures, as a fraction of its households on the panel.
-pub data Loss { departures: Int, households: Int }
+// This is over five times the limit on accounts.
+const largest_group = 1 << 20
 
-// Negative if it's less than `other`, and 0 only if they're exactly equal.
-pub fn Loss.compare(self, other: Loss) -> Int {
-  @departures * other.households - other.departures * @households
+// A group's departures as a share of its households, in units so small that rounding loses nothing:
+// two shares that aren't equal are at least a whole unit apart.
+fn loss(departures: Int, households: Int) -> Int {
+  require 0 < households <= largest_group
+
+  departures * (largest_group * largest_group) / households
 }
 
-pub type Losses { by_group: List<Loss> }
+data Tally { households: Int, departures: Int = 0, loss: Int = 0 }
+
+pub type Losses { by_group: List<Tally> }
 
 pub fn Losses.new(group_sizes: [Int], departures: [Groups]) -> Losses {
-  var losses = Losses {
-    by_group: group_sizes.map(households => Loss { departures: 0, households }),
-  }
-
+  var losses = Losses { by_group: group_sizes.map(households => Tally { households }) }
   for groups in departures { losses.add(groups) }
   losses
 }
 
 pub fn Losses.add(edit self, groups: Groups) {
-  for group in groups { @by_group[group].departures += 1 }
+  for group in groups {
+    edit tally = @by_group[group]
+    tally.departures += 1
+
+    // A group whose households have all left has no member to score.
+    if tally.households > 0 { tally.loss = loss(tally.departures, tally.households) }
+  }
 }
 
-// The highest loss of a member's groups. None of them is empty, since the member is on the panel.
-pub fn Losses.score(self, groups: Groups) -> Loss {
+// The highest loss of a member's groups.
+pub fn Losses.score(self, groups: Groups) -> Int {
   [region, size, age] = groups
-  higher(@by_group[region], higher(@by_group[size], @by_group[age]))
-}
-
-fn higher(a: Loss, b: Loss) -> Loss {
-  if a.compare(b) >= 0 { a } else { b }
+  max(@by_group[region].loss, max(@by_group[size].loss, @by_group[age].loss))
 }
 
 test "a score is the largest share that one of the three groups has lost" {
   var losses = Losses([2, 10, 10, 3], [[0, 1, 2], [3, 1, 2]])
-  expect losses.score([0, 1, 2]) == Loss { departures: 1, households: 2 }
-  expect losses.score([3, 1, 2]).compare(losses.score([0, 1, 2])) < 0
+  expect losses.score([0, 1, 2]) == loss(1, 2)
+  expect losses.score([3, 1, 2]) < losses.score([0, 1, 2])
   losses.add([3, 1, 2])
-  expect losses.score([3, 1, 2]).compare(Loss { departures: 4, households: 6 }) == 0
+  expect losses.score([3, 1, 2]) == loss(4, 6)
 }
+
+expect loss(199_998, 199_999) < loss(199_999, 200_000)

@@ -1,5 +1,5 @@
 // Choosing which members a rotation moves, and where. Months are counted from this one, which is 0.
-import ./losses { Groups, Loss, Losses }
+import ./losses { Groups, Losses }
 
 // Its term ends in `month`, and it can't be moved to one before `earliest_month`.
 pub data Member { month: Int, earliest_month: Int, groups: Groups }
@@ -76,24 +76,26 @@ fn drop_unmovable(edit queue: List<Int>, members: [Member], to: Int) {
   while queue.last() is some(at) and members[at].earliest_month > to { _ = queue.pop() }
 }
 
-data Choice { groups: Groups, member: Int, score: Loss }
-
-fn Choice.beats(self, other: Choice) -> Bool {
-  order = @score.compare(other.score)
-  order < 0 or (order == 0 and @member > other.member)
-}
+data Choice { groups: Groups, member: Int, score: Int }
 
 // Removes the member with the lowest score.
 fn take_best(edit queues: Queues, members: [Member], to: Int, losses: Losses) -> Int? {
+  best = try find_best(queues, losses)
+  edit queue = queues[best.groups]
+  _ = queue.pop()
+  drop_unmovable(edit queue, members, to)
+  best.member
+}
+
+fn find_best(queues: Queues, losses: Losses) -> Choice? {
   var best: Choice? = none
   for groups, queue in queues {
+    score = losses.score(groups)
+    if best is some(other) and other.score < score { continue }
     member = queue.last() else continue
-    choice = Choice { groups, member, score: losses.score(groups) }
-    if best is not some(other) or choice.beats(other) { best = choice }
+    if best is some(other) and other.score == score and other.member > member { continue }
+    best = Choice { groups, member, score }
   }
 
-  edit queue = queues[try best?.groups]
-  member = queue.pop()
-  drop_unmovable(edit queue, members, to)
-  member
+  best
 }
