@@ -8,9 +8,12 @@ import ./rotation
 import ./state { database }
 
 pub fn add_routes(edit router: http.Router<Text>) {
-  router.read("GET /rotation", preview)
-  router.write("POST /rotation", rotate)
-  router.write("DELETE /rotation", cancel)
+  // The largest rotation takes two or three seconds, and a change usually gets one.
+  router.with(http.Options { cpu: 20s }, group => {
+    group.read("GET /rotation", preview)
+    group.write("POST /rotation", rotate)
+    group.write("DELETE /rotation", cancel)
+  })
 }
 
 type MaxDepartures = Int where 1 <= it <= 1_000_000

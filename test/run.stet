@@ -13,6 +13,7 @@ import server/saved_state { Tx }
 import /src/accounts { max_accounts }
 import /src/household { Household }
 import /src/panel { max_round }
+import /src/policy { Policy }
 import /src/profile { Profile }
 import /src/state { database, State }
 
@@ -30,7 +31,7 @@ EarlierClock is Clock {
 
 // Each household has served two stays, and every other one is now serving a third. Returns how many
 // days ago each of them began.
-fn stays_of(n: Int) -> List<Int> { copy [4_000, 2_000, n % 700].first_items(3 - n % 2) }
+fn usual_stays(n: Int) -> List<Int> { copy [4_000, 2_000, n % 700].first_items(3 - n % 2) }
 
 // Has household `n` join the panel today, and registers it first if it's new.
 fn join(edit state: State, tx: Tx, n: Int) {
@@ -56,7 +57,7 @@ fn add_accounts() -> List<Text> {
 }
 
 // The store's rules only let a household join in a change of its own.
-fn add_households() {
+pub fn add_households(policy: Policy, stays_of: fn(Int) -> List<Int>) {
   var joining = Map<Int, List<Int>>()
   for n in 0..max_accounts {
     for days_ago in stays_of(n) { joining.get_or_insert(days_ago, []).push(n) }
@@ -67,7 +68,11 @@ fn add_households() {
   for days_ago in joining.keys().sorted().reversed() {
     with Clock = EarlierClock { days_ago } {
       with saved_state.Store = edit opened {
-        if ids.is_empty() { ids = add_accounts() }
+        if ids.is_empty() {
+          ids = add_accounts()
+          database.change(rules.no_caller(), (state, _) => { state.policy = policy })
+        }
+
         for batch in joining[days_ago].chunks(batch_size) {
           _ = tasks.map_index(batch.size, i => database.change(rules.no_caller(), (state, tx) => {
             tx.act_for(operator, ids[batch[i]])
@@ -80,7 +85,7 @@ fn add_households() {
 }
 
 // Starts the server, and waits until it says that it's ready.
-fn start() -> exec.Child {
+pub fn start() -> exec.Child {
   program = settings.program("PROGRAM") else panic("PROGRAM isn't set")
   admin = [
     exec.EnvVar { name: "ADMIN_NAME", value: "root" },
@@ -99,7 +104,7 @@ fn start() -> exec.Child {
   server
 }
 
-fn call(api: web.Client, method: Literal, path: Url, body: Str = "") -> json.Doc {
+pub fn call(api: web.Client, method: Literal, path: Url, body: Str = "") -> json.Doc {
   began = Clock.monotonic()
   request = web.Request { method, body: if body == "" { :empty } else { :json(body) } }
   reply = api.request(path, request)
@@ -117,7 +122,7 @@ fn count_all(api: web.Client, list: Literal, page_at: fn(Str) -> Url) -> Int {
   }
 }
 
-fn expect_count(what: Literal, found: Int, wanted: Int) {
+pub fn expect_count(what: Literal, found: Int, wanted: Int) {
   if found != wanted { panic("{what}: found {found}, wanted {wanted}") }
 }
 
@@ -129,14 +134,20 @@ fn set_region_targets(api: web.Client, each: Int) {
 data Login is Json { name: Text, password: Text }
 data LoggedIn is Json { token: Text }
 
-fn main() {
-  add_households()
+pub fn log_in() -> web.Client {
   url = settings.url("URL") else panic("URL isn't set")
-  var api = web.Client { site: web.site(url) }, server = start()
+  var api = web.Client { site: web.site(url) }
   login = Login { name: "root", password: "a long password" }
   api.auth =
     web.bearer_from_secret(api.post_json<LoggedIn>("/login", json.encode(login)).token, url)
   _ = call(api, "PATCH", "/policy", `{"invites_hourly":false,"monthly_turnover_limit":1000000}`)
+  api
+}
+
+fn main() {
+  add_households(Policy {}, usual_stays)
+  var server = start()
+  api = log_in()
 
   // Each region has 100 members, and 100 households that are waiting.
   set_region_targets(api, 110)
