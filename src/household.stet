@@ -105,6 +105,17 @@ pub fn Household.joins_on(self, today: Day, policy: Policy, known: Size) -> Bool
   }
 }
 
+// Whether each retirement that a rotation has planned since `earlier` gives it the policy's minimum
+// stay and notice.
+pub fn Household.is_rotated_fairly(self, earlier: Household?, today: Day, policy: Policy) -> Bool {
+  every at, stay in @stays {
+    not stay.by_rotation
+      or (earlier?.stays.get(at) is some(was) and was.by_rotation and was.end == stay.end)
+      or (stay.end - stay.start >= policy.rotation_min_stay_days
+        and stay.end - today >= policy.rotation_notice_days)
+  }
+}
+
 pub fn Household.has_offer(self, today: Day) -> Bool { @answer_by is some(last) and today <= last }
 
 fn Household.has_rested(self, today: Day) -> Bool { @stays.all(stay => stay.rested_on() <= today) }

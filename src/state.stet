@@ -136,6 +136,13 @@ pub State is saved_state.Stored {
     kept_records = tx.keeps_rule("a withdrawal's record is true, and is kept", keeps_records)
     proved require kept_records
 
+    gives_notice = households.all_changes(before.households, (_, old_row, new_row) => {
+      new_row is not some(row) or row.is_rotated_fairly(old_row, today, before.policy)
+    })
+
+    kept_notice = tx.keeps_rule("a rotation gives the minimum stay and the notice", gives_notice)
+    proved require kept_notice
+
     limit = policy.monthly_turnover_limit
     within_limit =
       after.months_with_new_retirements(before).all(month => after.retirements_in(month) <= limit)

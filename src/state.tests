@@ -255,6 +255,36 @@ test "nobody can remove, change or repeat the record of a withdrawal" {
   expect broken == keeps_records
 }
 
+const gives_notice = "a rotation gives the minimum stay and the notice"
+
+test "a rotation's retirement needs the minimum stay and the notice, and one by hand doesn't" {
+  (today, first_day) = each((0, 180), (200, 230))
+  (day, by_rotation) = (first_day - each(0, 1), each(false, true))
+  broken = broken_rule(
+    state => edit_household(edit state, "ann", ann => ann.plan_retirement(today, day, by_rotation)),
+    today: today,
+  )
+
+  expect broken == if by_rotation and day < first_day { gives_notice } else { "" }
+}
+
+test "a household can pause or withdraw on the eve of a rotation's retirement" {
+  withdraws = each(false, true)
+  broken = broken_rule(
+    state => edit_household(edit state, "ann", ann => {
+      if withdraws { ann.withdraw(199) } else { ann.pause(199, none) }
+    }),
+    today: 199,
+    prepare: state => edit_household(
+      edit state,
+      "ann",
+      ann => ann.plan_retirement(0, 200, by_rotation: true),
+    ),
+  )
+
+  expect broken == ""
+}
+
 test "no retirement takes a month past the turnover limit" {
   rule = "no retirement takes a month past the turnover limit"
   expect broken_rule(state => retire(edit state, "ann", 30)) == rule
