@@ -15,6 +15,12 @@ fn loss(departures: Int, households: Int) -> Int {
   departures * (largest_group * largest_group) / households
 }
 
+pub proof fn losses_compare_exactly(lost: Size, size: Size, other_lost: Size, other_size: Size) {
+  require 0 < size <= largest_group, 0 < other_size <= largest_group
+
+  claim (loss(lost, size) < loss(other_lost, other_size)) == (lost * other_size < other_lost * size)
+}
+
 data Tally { households: Int, departures: Int = 0, loss: Int = 0 }
 
 pub type Losses { by_group: List<Tally> }

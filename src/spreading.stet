@@ -1,4 +1,6 @@
 // Choosing which members a rotation moves, and where. Months are counted from this one, which is 0.
+part queues
+
 import ./losses { Groups, Losses }
 
 // Its term ends in `month`, and it can't be moved to one before `earliest_month`.
@@ -14,42 +16,84 @@ pub data Panel {
 // `member` is a position in the panel's members.
 pub data Move { member: Int, from: Int, to: Int }
 
-// The members of one month that could still be moved. Those with the same groups have the same
-// score, so only the last of each queue needs scoring. 1,000 regions make at most 20,000 queues.
-type Queues = Map<Groups, List<Int>>
-
 // Returns the moves in the order that they were chosen.
 pub fn spread(panel: Panel, max_departures: Size, limit: Size) -> List<Move> {
+  claim result.size <= limit and are_allowed(result, panel.members)
+  claim every month: Int { keeps_bounds(result, panel, max_departures, month) }
+  claim result.size == limit
+    or every month: Int { is_settled(result, panel, max_departures, month) }
+
   var moves = List<Move>()
   var places = List.filled_by(panel.departures.size, month => {
     min(max_departures - panel.departures[month].size, panel.turnover_room[month])
   })
 
-  for month, departures in panel.departures {
+  for from, departures in panel.departures {
+    invariant moves.size <= limit and are_allowed(moves, panel.members)
+    invariant every move in moves { move.from < from }
+    invariant places.size == panel.departures.size
+    invariant every month in 0..places.size {
+      places[month] == panel.places_in(month, max_departures) - moved_into(moves, month)
+    }
+
+    invariant every month: Int { keeps_bounds(moves, panel, max_departures, month) }
+    invariant moves.size == limit
+      or every month in 0..from { is_settled(moves, panel, max_departures, month) }
+
     wanted = min(departures.size - max_departures, limit - moves.size)
-    if wanted > 0 { relieve(panel, month, wanted, edit places, edit moves) }
+    if wanted > 0 { moves += relieve(panel, from, wanted, edit places, moves) }
   }
 
   moves
 }
 
-// Moves up to `wanted` members out of the month `from`, filling the nearest months first.
-fn relieve(panel: Panel, from: Int, wanted: Int, edit places: List<Int>, edit moves: List<Move>) {
-  var queues = queue_up(panel.members, from), left = wanted
+// Moves up to `wanted` members out of the month `from`, filling the nearest months' places first.
+fn relieve(
+  panel: Panel,
+  from: Int,
+  wanted: Int,
+  edit places: List<Int>,
+  earlier: [Move],
+) -> List<Move> {
+  require 0 <= from < places.size, wanted > 0
+
+  claim result.size <= wanted and are_allowed(result, panel.members)
+  claim every move in result { move.from == from }
+  claim take_places(result, old places, places)
+  claim result.size == wanted or every at, member in panel.members {
+    not is_left(result, panel.members, from, at)
+      or every to in 0..from { to < member.earliest_month or places[to] <= 0 }
+  }
+
+  var queues = queue_up(panel.members, from), moves = List<Move>()
   for to in reverse 0..from {
+    invariant moves.size < wanted and are_allowed(moves, panel.members)
+    invariant every move in moves { move.from == from }
+    invariant take_places(moves, old places, places)
+    invariant every later in to..from { places[later] <= 0 }
+    invariant hold_the_rest(queues, moves, panel.members, from, to)
+
     if places[to] <= 0 { continue }
-    for _, edit queue in queues { drop_unmovable(edit queue, panel.members, to) }
-    var losses = losses_in(panel, to, moves)
+    drop_all_unmovable(edit queues, panel.members, to)
+    var losses = losses_in(panel, to, earlier)
     while places[to] > 0 {
+      invariant moves.size < wanted and are_allowed(moves, panel.members)
+      invariant every move in moves { move.from == from }
+      invariant take_places(moves, old places, places)
+      invariant every later in to + 1..from { places[later] <= 0 }
+      invariant hold_the_rest(queues, moves, panel.members, from, to)
+      invariant are_ready(queues, panel.members, to)
+
       // If nobody can move to this month, nobody can move to an earlier one.
-      member = take_best(edit queues, panel.members, to, losses) else return
+      member = take_best(edit queues, panel.members, to, losses) else return moves
       losses.add(panel.members[member].groups)
       moves.push(Move { member, from, to })
       places[to] -= 1
-      left -= 1
-      if left == 0 { return }
+      if moves.size == wanted { return moves }
     }
   }
+
+  moves
 }
 
 fn losses_in(panel: Panel, month: Int, moves: [Move]) -> Losses {
@@ -61,41 +105,74 @@ fn losses_in(panel: Panel, month: Int, moves: [Move]) -> Losses {
   losses
 }
 
-fn queue_up(members: [Member], month: Int) -> Queues {
-  var queues: Queues = Map()
-  for at, member in members {
-    if member.month == month { queues.get_or_insert(member.groups, []).push(at) }
+// ## What the claims mean
+
+// Each takes a member to an earlier month that it may go to, and no member moves twice.
+pub spec fn are_allowed(moves: [Move], members: [Member]) -> Bool {
+  every move in moves {
+    0 <= move.member < members.size
+      and members[move.member].month == move.from
+      and members[move.member].earliest_month <= move.to
+      and 0 <= move.to < move.from
   }
-
-  queues
+    and every j in 0..moves.size {
+      every i in 0..j { moves[i].member != moves[j].member }
+    }
 }
 
-// Leaves the queue empty, or ending with a member that can move to the month `to`. Months are
-// filled from the latest back, so the members that are dropped won't be needed.
-fn drop_unmovable(edit queue: List<Int>, members: [Member], to: Int) {
-  while queue.last() is some(at) and members[at].earliest_month > to { _ = queue.pop() }
+// The month gains no more than it has places for, and loses no more than its excess.
+pub spec fn keeps_bounds(moves: [Move], panel: Panel, max_departures: Int, month: Int) -> Bool {
+  moved_into(moves, month) <= max(panel.places_in(month, max_departures), 0)
+    and moved_out_of(moves, month) <= max(count_in(panel.departures, month) - max_departures, 0)
 }
 
-data Choice { groups: Groups, member: Int, score: Int }
-
-// Removes the member with the lowest score.
-fn take_best(edit queues: Queues, members: [Member], to: Int, losses: Losses) -> Int? {
-  best = try find_best(queues, losses)
-  edit queue = queues[best.groups]
-  _ = queue.pop()
-  drop_unmovable(edit queue, members, to)
-  best.member
+// Either the month is no longer crowded, or there's no place for any member that's left in it.
+pub spec fn is_settled(moves: [Move], panel: Panel, max_departures: Int, from: Int) -> Bool {
+  count_in(panel.departures, from) - moved_out_of(moves, from) <= max_departures
+    or every at, member in panel.members {
+      not is_left(moves, panel.members, from, at) or every to in 0..from {
+        to < member.earliest_month or moved_into(moves, to) >= panel.places_in(to, max_departures)
+      }
+    }
 }
 
-fn find_best(queues: Queues, losses: Losses) -> Choice? {
-  var best: Choice? = none
-  for groups, queue in queues {
-    score = losses.score(groups)
-    if best is some(other) and other.score < score { continue }
-    member = queue.last() else continue
-    if best is some(other) and other.score == score and other.member > member { continue }
-    best = Choice { groups, member, score }
+pub spec fn moved_into(moves: [Move], month: Int) -> Int { moves.count(move => move.to == month) }
+
+pub spec fn moved_out_of(moves: [Move], month: Int) -> Int {
+  moves.count(move => move.from == month)
+}
+
+pub spec fn count_in(departures: [List<Groups>], month: Int) -> Int {
+  if 0 <= month < departures.size { departures[month].size } else { 0 }
+}
+
+spec fn Panel.places_in(self, month: Int, max_departures: Int) -> Int {
+  min(max_departures - count_in(@departures, month), @turnover_room.get(month) else 0)
+}
+
+spec fn is_left(moves: [Move], members: [Member], month: Int, at: Int) -> Bool {
+  0 <= at < members.size
+    and members[at].month == month
+    and every move in moves { move.member != at }
+}
+
+// Each move has used up one of its month's places.
+spec fn take_places(moves: [Move], before: [Int], after: [Int]) -> Bool {
+  after.size == before.size and every month in 0..after.size {
+    after[month] == before[month] - moved_into(moves, month)
+      and after[month] >= min(before[month], 0)
   }
+}
 
-  best
+// Of the members that can move to `to`, the queues have just those that are left in `from`.
+spec fn hold_the_rest(
+  queues: Queues,
+  moves: [Move],
+  members: [Member],
+  from: Int,
+  to: Int,
+) -> Bool {
+  are_in_order(queues, members) and every at, member in members {
+    member.earliest_month > to or is_queued(queues, member, at) == is_left(moves, members, from, at)
+  }
 }
