@@ -17,8 +17,10 @@ pub fn month_after(today: Day, months: Int) -> time.YearMonth {
   month_of(today).plus_months(months) else panic("the year 10000 is far off")
 }
 
-// The same day of the month as `day`, in the month that's `months` after today's. If that month is
-// too short, it's its last day.
-pub fn same_day_in(months: Int, today: Day, day: Day) -> Day {
-  month_after(today, months).first_day().with_day(date_of(day).day).day_number()
+// The same day of the month as `day`, or the last day of a month that's too short.
+pub fn same_day_in(month: time.YearMonth, day: Day) -> Day {
+  claim month_of(result) == month
+  claim date_of(result).day == min(date_of(day).day, month.last_day().day)
+
+  month.first_day().with_day(date_of(day).day).day_number()
 }

@@ -344,6 +344,15 @@ pub spec fn Household.differs_only_in_offer(self, earlier: Household) -> Bool {
   identical(self, Household { ..earlier, answer_by: @answer_by, waits_until: @waits_until })
 }
 
+// It's `earlier`, but for when and why the stay that it's serving today is going to end.
+pub spec fn Household.differs_only_in_end(self, earlier: Household, today: Day) -> Bool {
+  identical(self, Household { ..earlier, stays: @stays })
+    and @current_stay(today) is some(stay)
+    and earlier.current_stay(today) is some(was)
+    and stay.differs_only_in_end(was)
+    and identical(@stays, earlier.stays.with_item_at(earlier.stays.size - 1, stay))
+}
+
 // It's `earlier`, but its stay has been ended today by an early retirement.
 pub spec fn Household.is_just_retired(self, earlier: Household, today: Day) -> Bool {
   identical(self, Household { ..earlier, stays: @stays })

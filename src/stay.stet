@@ -81,6 +81,13 @@ pub fn Stay.has_choices_of(self, earlier: Stay) -> Bool {
   @pauses == earlier.pauses and (@ending is not :withdrew or earlier.ending is :withdrew)
 }
 
+// It's `earlier` with another end.
+pub spec fn Stay.differs_only_in_end(self, earlier: Stay) -> Bool {
+  @start == earlier.start
+    and @term_days == earlier.term_days
+    and identical(self, Stay { ..earlier, end: @end, ending: @ending, by_rotation: @by_rotation })
+}
+
 // The last day that the term allows is the one before this.
 pub fn Stay.term_end(self) -> Int { @start + @term_days }
 

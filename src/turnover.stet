@@ -5,13 +5,16 @@ import ./calendar { Day }
 import ./gaps { Gaps }
 import ./profile { Traits }
 import ./refusals { Refusal }
-import ./state { State, count_after_round }
+import ./state { State, count_after_round, stays_within_limit }
 
 // `day` is the household's first day off the panel, and the retirement counts in that day's month.
 // This replaces any retirement that was planned for it.
 pub fn plan(edit state: State, id: Str, today: Day, day: Day, by_rotation: Bool = false) {
+  claim if succeeds and (old state).is_within_limit(today) { state.is_within_limit(today) }
+
   retire(edit state, id, today, day, by_rotation)
   if room_in(state, calendar.month_of(day)) < 0 { fail Refusal.over_turnover_limit.to_error() }
+  proof stays_within_limit(old state, state, today)
 }
 
 // This leaves the turnover limit to its caller.
@@ -85,6 +88,7 @@ spec fn retires_just(ids: [Text], after: State, before: State, today: Day) -> Bo
       after.households.row(id) is some(household)
         and before.households.row(id) is some(earlier)
         and household.is_just_retired(earlier, today)
+        and household.is_rotated_fairly(earlier, today, before.policy)
     } else {
       identical(after.households.row(id), before.households.row(id))
     }

@@ -2,11 +2,10 @@
 // households that it can hold, and all are due to leave on one day, a century from now.
 import exec
 import /src/panel { max_round }
-import /src/policy { Policy }
 import ./run { add_households, call, expect_count, log_in, start }
 
 fn main() {
-  add_households(Policy { max_stay_days: 36_500 }, _ => [0])
+  add_households(36_500, _ => [0])
   server = start()
   api = log_in()
 

@@ -13,7 +13,7 @@ import server/saved_state { Tx }
 import /src/accounts { max_accounts }
 import /src/household { Household }
 import /src/panel { max_round }
-import /src/policy { Policy }
+import /src/policy { Days, Policy }
 import /src/profile { Profile }
 import /src/state { database, State }
 
@@ -57,7 +57,7 @@ fn add_accounts() -> List<Text> {
 }
 
 // The store's rules only let a household join in a change of its own.
-pub fn add_households(policy: Policy, stays_of: fn(Int) -> List<Int>) {
+pub fn add_households(max_stay_days: Days, stays_of: fn(Int) -> List<Int>) {
   var joining = Map<Int, List<Int>>()
   for n in 0..max_accounts {
     for days_ago in stays_of(n) { joining.get_or_insert(days_ago, []).push(n) }
@@ -70,7 +70,9 @@ pub fn add_households(policy: Policy, stays_of: fn(Int) -> List<Int>) {
       with saved_state.Store = edit opened {
         if ids.is_empty() {
           ids = add_accounts()
-          database.change(rules.no_caller(), (state, _) => { state.policy = policy })
+          database.change(rules.no_caller(), (state, _) => {
+            state.policy = Policy { ..state.policy, max_stay_days }
+          })
         }
 
         for batch in joining[days_ago].chunks(batch_size) {
@@ -145,7 +147,7 @@ pub fn log_in() -> web.Client {
 }
 
 fn main() {
-  add_households(Policy {}, usual_stays)
+  add_households(730, usual_stays)
   var server = start()
   api = log_in()
 

@@ -58,6 +58,21 @@ proof fn keeps_limit(before: State, after: State, today: Day) {
   }
 }
 
+// The same for one step of a change, which leaves the limit as it is.
+pub proof fn stays_within_limit(before: State, after: State, today: Day) {
+  require before.policy.monthly_turnover_limit == after.policy.monthly_turnover_limit
+  require has_room_for_new_retirements(before, after)
+
+  claim after.is_within_limit(today) or not before.is_within_limit(today)
+
+  prove every month: YearMonth {
+    not has_no_new_retirement(before, after, month)
+      or after.retired_in(month) <= before.retired_in(month)
+  } by {
+    no_more_in(before, after, month)
+  }
+}
+
 spec fn has_room_for_new_retirements(before: State, after: State) -> Bool {
   every id: Text {
     every day: Day {
