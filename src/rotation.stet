@@ -1,9 +1,11 @@
 // A rotation plans early retirements, so that no month has too many departures.
+part proofs/rotation
+
 import json { Json }
 import time { Date, YearMonth }
 import ./calendar { Day, date_of, month_after, month_of, months_ahead, same_day_in }
-import ./census { Census, can_move, departures_in, stay_of }
-import ./spreading { Move, Panel }
+import ./census { Candidate, Census, are_all_candidates, can_move, departures_in, stay_of }
+import ./spreading { Move, Panel, are_allowed, count_in, moved_into, moved_out_of }
 import ./state { State }
 import ./turnover
 
@@ -19,6 +21,15 @@ pub Plan is Json
 pub fn run(edit state: State, today: Day, max_departures: Size, limit: Size) -> Plan {
   claim if succeeds { are_fair(result.retirements, old state, today) }
   claim if succeeds { moves_just(result.retirements, state, old state, today) }
+  claim state.policy == old state.policy and identical(state.targets, old state.targets)
+  claim if succeeds {
+    spare_the_months(result.retirements, old state, today, max_departures)
+  }
+
+  claim if succeeds and result.retirements.size != limit {
+    miss_nobody(result.retirements, old state, today, max_departures)
+  }
+
   claim if succeeds and (old state).is_within_limit(today) { state.is_within_limit(today) }
 
   planned = plan(state, today, max_departures, limit)
@@ -35,6 +46,9 @@ pub fn run(edit state: State, today: Day, max_departures: Size, limit: Size) -> 
 
 pub fn plan(state: State, today: Day, max_departures: Size, limit: Size) -> Plan {
   claim result.retirements.size <= limit and are_fair(result.retirements, state, today)
+  claim spare_the_months(result.retirements, state, today, max_departures)
+  claim result.retirements.size == limit
+    or miss_nobody(result.retirements, state, today, max_departures)
 
   Census { group_sizes, departures, candidates } = Census(state, today)
   panel = Panel {
@@ -53,6 +67,7 @@ pub fn plan(state: State, today: Day, max_departures: Size, limit: Size) -> Plan
     Retirement { household: candidate.id, leaves_on }
   })
 
+  proof moves_are_right(state, today, max_departures, candidates, panel, moves, retirements)
   months = count_months(panel, moves, today)
   Plan { retirements, excess: months.sum(month => max(month.after - max_departures, 0)), months }
 }
@@ -118,6 +133,71 @@ spec fn are_fair(retirements: [Retirement], state: State, today: Day) -> Bool {
     and every j in 0..retirements.size {
       every i in 0..j { retirements[i].household != retirements[j].household }
     }
+}
+
+// No month is filled past `max_departures`, or emptied below it.
+spec fn spare_the_months(
+  retirements: [Retirement],
+  state: State,
+  today: Day,
+  max_departures: Int,
+) -> Bool {
+  every month: Int {
+    before = departures_in(state.households.contents(), today, month)
+    month < 0
+      or (added_to(retirements, today, month) <= max(max_departures - before, 0)
+        and taken_from(retirements, state, today, month) <= max(before - max_departures, 0))
+  }
+}
+
+spec fn miss_nobody(
+  retirements: [Retirement],
+  state: State,
+  today: Day,
+  max_departures: Int,
+) -> Bool {
+  every id: Text {
+    every month: YearMonth {
+      not is_missed(retirements, state, today, max_departures, id, month)
+    }
+  }
+}
+
+// The member is left in a crowded month, though it could move to `month`, which still has room.
+spec fn is_missed(
+  retirements: [Retirement],
+  state: State,
+  today: Day,
+  max_departures: Int,
+  id: Str,
+  month: YearMonth,
+) -> Bool {
+  stay = stay_of(state, id, today) else return false
+  (from, to) = (months_ahead(today, stay.end), month_of(today).months_until(month))
+  not retirements.any(it => it.household == id)
+    and departures_after(retirements, state, today, from) > max_departures
+    and 0 <= to < from
+    and can_move(stay, month, today, state.policy)
+    and departures_after(retirements, state, today, to) < max_departures
+    and state.retired_in(month) + added_to(retirements, today, to)
+      < state.policy.monthly_turnover_limit
+}
+
+spec fn departures_after(retirements: [Retirement], state: State, today: Day, month: Int) -> Int {
+  departures_in(state.households.contents(), today, month)
+    + added_to(retirements, today, month)
+    - taken_from(retirements, state, today, month)
+}
+
+spec fn added_to(retirements: [Retirement], today: Day, month: Int) -> Int {
+  retirements.count(it => month_of(today).months_until(it.leaves_on.year_month()) == month)
+}
+
+spec fn taken_from(retirements: [Retirement], state: State, today: Day, month: Int) -> Int {
+  retirements.count(
+    it => stay_of(state, it.household, today) is some(stay)
+      and months_ahead(today, stay.end) == month
+  )
 }
 
 // Those households have those retirements, and nothing else has changed in any household.
