@@ -1274,8 +1274,21 @@ test "a household can't tell what another has done" with scenarios {
   })
 }
 
+// A customer's own stay is too short to be moved, so two neighbors first join for longer.
+fn set_up_with_neighbors(name: Str) -> Customer {
+  root = log_in("root")
+  set_policy(root, `{"max_stay_days":70,"monthly_turnover_limit":2}`)
+  set_policy(root, `{"rotation_min_stay_days":2,"rotation_notice_days":2}`)
+  set_targets(root, `{"regions":{"north":0,"east":9}}`)
+  neighbors = ["left", "right"].map(side => register("{name}{side}", "east", 4, 2000))
+  _ = invite(root)
+  for neighbor in neighbors { expect act(neighbor, "accept").status() == 200 }
+  expect rotate(root, 1).int_at("retirements.size") > 0 and cancel_rotation(root) != []
+  set_up_customer(name)
+}
+
 // This sends thousands of generated requests, and fails if one breaks a rule in state.stet, causes
 // a panic or gets a 500.
 test "no sequence of requests breaks a rule" (seed: request_search.Seed) with scenarios {
-  request_search.run(with_server, seed, set_up_customer)
+  request_search.run(with_server, seed, set_up_with_neighbors)
 }
