@@ -94,14 +94,7 @@ fn add_departures(edit departures: List<List<Groups>>, stays: [Stay], groups: Gr
         == count_in(old departures, month) + stays.count(stay => departs_in(stay, today, month))
   }
 
-  for done, stay in stays {
-    invariant every other: Int {
-      other < 0
-        or count_in(departures, other)
-          == count_in(old departures, other)
-            + stays[..done].count(it => departs_in(it, today, other))
-    }
-
+  for stay in stays {
     month = months_ahead(today, stay.end)
     if month < 0 or stay.ending is :withdrew { continue }
     departures.grow_to(month + 1, [])

@@ -20,19 +20,15 @@ pub proof fn losses_compare_exactly(lost: Size, size: Size, other_lost: Size, ot
 
   claim (loss(lost, size) < loss(other_lost, other_size)) == (lost * other_size < other_lost * size)
 
+  // Each case multiplies out what rounding down says about the two losses.
   spec unit = largest_group * largest_group
   spec other_loss = loss(other_lost, other_size)
   if loss(lost, size) < other_loss {
-    prove lost * unit < other_loss * size
     prove other_loss * other_size <= other_lost * unit
     prove lost * unit * other_size < other_loss * size * other_size
-    prove other_loss * other_size * size <= other_lost * unit * size
   } else {
     prove other_loss * size <= lost * unit
-    prove other_lost * unit < other_loss * other_size + other_size
-    prove other_loss * size * other_size <= lost * unit * other_size
     prove other_lost * unit * size < (other_loss * other_size + other_size) * size
-    prove size * other_size <= unit
   }
 }
 

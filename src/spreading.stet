@@ -68,7 +68,6 @@ fn relieve(
   var queues = queue_up(panel.members, from), moves = List<Move>()
   for to in reverse 0..from {
     invariant moves.size < wanted and are_allowed(moves, panel.members)
-    invariant every move in moves { move.from == from }
     invariant take_places(moves, old places, places)
     invariant every later in to..from { places[later] <= 0 }
     invariant hold_the_rest(queues, moves, panel.members, from, to)
@@ -77,12 +76,7 @@ fn relieve(
     drop_all_unmovable(edit queues, panel.members, to)
     var losses = losses_in(panel, to, earlier)
     while places[to] > 0 {
-      invariant moves.size < wanted and are_allowed(moves, panel.members)
-      invariant every move in moves { move.from == from }
-      invariant take_places(moves, old places, places)
-      invariant every later in to + 1..from { places[later] <= 0 }
       invariant hold_the_rest(queues, moves, panel.members, from, to)
-      invariant are_ready(queues, panel.members, to)
 
       // If nobody can move to this month, nobody can move to an earlier one.
       member = take_best(edit queues, panel.members, to, losses) else return moves
