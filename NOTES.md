@@ -64,3 +64,4 @@ None.
 - The limits are 200,000 accounts, 1,000 regions, 5,000 households in a round and 60 months in a forecast.
   A region's name can have 64 bytes. A round whose households' histories pass 64 MiB gets 413, until a
   manager runs smaller ones. That takes thousands of households that edited their profiles daily as members.
+  The same goes for a rotation, and for `DELETE /rotation` until enough are canceled by hand.

@@ -34,6 +34,8 @@ In another shell:
   catches up. Only restoring a backup undoes that.
 - *A long lookahead* makes the panel larger than its targets, since members overlap with their
   replacements. One of half a term can double it, and a longer one can multiply it many times.
+- *A rotation doesn't check whether the pool holds replacements.* It retires members early even if nobody
+  is waiting to take their places, so look at `GET /households?status=waiting` first.
 - *A disk that stays full.* Signing up, in and out, withdrawing and small changes by staff then share a
   reserve of about 1 MB. It lasts for about 1,000 sign-ins or sign-ups, or about 4,000 withdrawals of
   households with short histories. After that, withdrawals get 507 too, until you make room. One account's
@@ -67,6 +69,9 @@ sessions that it has go on working. Wrong passwords don't count.
 | | `POST /invitations` | Runs a round of invitations now, with `{}` or `{"limit":N}` |
 | | `POST /retirements` | The same, for a round that retires members whom none of their groups needs |
 | | `PUT`, `DELETE /households/ID/retirement` | Plans an early retirement with `{"leaves_on":DATE}`, or cancels it |
+| | `POST /rotation` | Spreads out the departures, with `{"max_departures":N}` and an optional `limit` |
+| | `GET /rotation?max_departures=N` | Previews that, with the same optional `limit`, and saves nothing |
+| | `DELETE /rotation` | Cancels up to 5,000 retirements that rotations planned and that are still to come, soonest first |
 | | `POST /households/ID/withdrawal` | Withdraws a household, with `{"reason":"asked"}` if it asked to leave, or `"gone"` if it no longer exists |
 | | `PUT /roles` | Gives the account `name` a `role`. Only an `admin` can demote a manager |
 
@@ -84,9 +89,40 @@ has already withdrawn, nothing is saved.
 | `lookahead_days` | 0 | Members are counted as of this many days ahead, so that they're replaced before they leave |
 | `monthly_turnover_limit` | 0 | The most early retirements in a calendar month |
 | `invites_hourly` | true | Whether rounds of invitations run by themselves |
+| `rotation_min_stay_days` | 180 | The shortest stay that a rotation may leave a member |
+| `rotation_notice_days` | 30 | How many days ahead a rotation's retirements must be, at least |
 
 The *shortfall* is the sum, over all groups, of how far each is below its target. An unanswered
 offer counts as a filled place.
+
+## Spreading out the departures
+
+Households that join together leave together. A *rotation* plans early retirements, so that no month has
+more than `max_departures` stays that end by term or by retirement. Say that five households are due to
+leave on 2029-03-30. The turnover limit binds rotations too, and starts at 0, so raise it first:
+
+    curl $api/policy -H "$root" -X PATCH --json '{"monthly_turnover_limit":2}'
+    curl "$api/rotation?max_departures=2" -H "$root"
+    curl $api/rotation -H "$root" --json '{"max_departures":2}'
+
+The preview and the rotation give the same reply, here with shorter ids:
+
+    {"retirements":[{"household":"m5","leaves_on":"2029-02-28"},
+                    {"household":"m4","leaves_on":"2029-02-28"},
+                    {"household":"m3","leaves_on":"2029-01-30"}],
+     "months":[{"month":"2029-01","before":0,"after":1},
+               {"month":"2029-02","before":0,"after":2},
+               {"month":"2029-03","before":5,"after":2}],
+     "excess":0}
+
+It takes the crowded months in order, and moves their members to the same day of the nearest earlier
+month that has room. Each time, it picks the member whose worst-hit group has lost the smallest share in
+that month, and then the one that joined last, and then registered last. A paused member can be moved, and
+one with a retirement planned can't. `excess` is how many departures above the maximum are left, in all.
+One rotation moves at most `limit` members, which is 5,000 unless you lower it.
+
+`GET /departures` marks these retirements with `by_rotation`. Planning one again by hand clears that, so
+`DELETE /rotation` then leaves it alone.
 
 ## What's checked
 
@@ -121,13 +157,21 @@ offer counts as a filled place.
   record, with that day's date and their own name. The household is otherwise just as its own withdrawal
   would have left it. No record is added in any other way, or is ever changed or removed. That the reason
   is the one that was sent, and what the routes show of a record, are only tested.
+- *Rotations.* Each retirement that a rotation reports moves a member that had none planned to the same day
+  of an earlier month, or to the last day of a shorter one, and gives it the minimum stay and the notice.
+  Only when and why those stays end is changed. No month is filled past `max_departures`, or emptied below
+  it. Unless the `limit` is reached, a month only stays crowded if none of its members could go to a month
+  that has room. Canceling only gives back the full terms of members that a rotation had moved, and that
+  haven't left. That a rotation is accepted, which member it picks for which month, the reply's `months`
+  and `excess`, and that canceling finds every retirement in order, are only tested.
 
 The proofs that are about all rows at once start from an empty store: the turnover limit, that no
 household is both invited and a member, and that any can withdraw. Nothing tests older data for those
 when the server starts.
 
 **Also checked on every change,** which isn't saved if it breaks one: the rules in src/state.stet, on
-the date, the past, new stays, new offers, answering for oneself, withdrawals' records and the turnover limit.
+the date, the past, new stays, new offers, answering for oneself, withdrawals' records, a rotation's minimum
+stay and notice, and the turnover limit.
 
 **Only tested**
 - The reports, the choice of surplus members, that the hourly round runs, and what survives a crash.
@@ -135,10 +179,13 @@ the date, the past, new stays, new offers, answering for oneself, withdrawals' r
   than one withdrawal on a full disk.
 - The limit on sign-ins, and that others can leave on a full disk after one account has tried 1,500.
   How long the reserve lasts was measured by hand, on a simulated disk.
-- That data from before withdrawals could be recorded still opens.
+- That data from before withdrawals could be recorded, or from before rotations, still opens.
 - Who may use each route, which is tried for every route and every role.
 - That a household can't see another. Its replies are compared with and without another household's
   registering, moving, accepting or withdrawing. Whether it's invited does depend on the others.
 - Rounds of invitations and of retirements, pauses, withdrawals, planned retirements and each day's
   membership are compared with a plain model, with a lookahead and across a new year.
+- Rotations and their canceling are compared with another plain model, on panels of up to 40 households.
 - test/run.stet runs the built server with 200,000 households, where a round takes about 0.1 s.
+- test/crowded.stet has all 200,000 due to leave on one day, in 1,000 regions. A rotation of 5,000 then
+  takes 1 to 3 s, and canceling it about 0.2 s. Withdrawals and other changes wait that long.
