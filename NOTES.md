@@ -1,7 +1,10 @@
 # Notes
 
 ## Open questions
-None.
+- What should an undo do if the stay had a retirement planned, and that month no longer has room for it?
+  The withdrawal gave its place back, so a manager may have filled it, or lowered the limit. Restoring the
+  retirement would break rule 4, and dropping it would break rule 13. So for now the undo gets 409
+  `over_turnover_limit`, and works again if a manager makes room that day.
 
 ## Rules that must always hold
 1. No household stays past its maximum term.
@@ -21,6 +24,9 @@ None.
     month that has that many or fewer.
 12. Unless it reached its `limit`, a rotation leaves a month crowded only if none of its members could
     be moved.
+13. An undo that's accepted leaves the stay exactly as it was just before the withdrawal, and one that's
+    refused changes nothing.
+14. Only the household itself takes back a withdrawal, and only on the day that it was made.
 
 ## Other rules
 - A household is an account, and anyone may sign up. Checking identities is the firm's job. No account
@@ -44,10 +50,13 @@ None.
   a household sees its offer when it signs in.
 - The wait after a declined or lapsed offer shows as `resting`. Withdrawing from an open offer
   counts as letting it lapse.
-- A household's routes ignore `idempotency-key`. Repeating an accept, decline, resume or volunteer
+- A household's routes ignore `idempotency-key`. Repeating an accept, decline, resume, volunteer or undo
   gets 409, and `GET /household` shows whether the first one was saved.
 - Recording a withdrawal ignores `idempotency-key` too. So a repeat that arrives after the household
-  has volunteered again withdraws it again, with a second record.
+  has volunteered again, or taken the withdrawal back, withdraws it again, with a second record.
+- An undo goes by the service's date. On a full disk it gets 507, since the reserve is kept for leaving.
+- An undo brings back a rotation's retirement, even if that's now nearer than the notice, or
+  `DELETE /rotation` ran while the household was withdrawn. Another `DELETE /rotation` cancels it.
 - Only a household that's on the panel can pause. The head of a household has to be 18 to 130.
 - A group that has no target has a target of 0. A household can only choose a region that's in the
   targets, but may keep one that has been dropped.
