@@ -243,7 +243,7 @@ pub fn Household.withdraw(edit self, today: Day) {
     not @has_offer(day) and not @is_eligible(day) and (day < today or not @is_member_on(day))
   }
 
-  if @current_stay(today) is not none { @stays[@stays.size - 1].end_on(today, :withdrew) }
+  if @current_stay(today) is not none { @stays[@stays.size - 1].withdraw(today) }
   @answer_by = none
   @has_withdrawn = true
 }
@@ -258,6 +258,14 @@ pub fn Household.record_withdrawal(edit self, take record: RecordedWithdrawal) {
 
   @withdraw(record.on)
   @recorded_withdrawals.push(record)
+}
+
+// Goes on with the stay that a withdrawal ended today. That may bring back a planned retirement,
+// and this leaves the turnover limit to its caller.
+pub fn Household.undo_withdrawal(edit self, today: Day) {
+  if @stays.is_empty() { fail Refusal.nothing_to_undo }
+  @stays[@stays.size - 1].undo_withdrawal(today)
+  @has_withdrawn = false
 }
 
 // Returns to the pool after a withdrawal, at the back of the line. Any rest still has to be served.

@@ -89,6 +89,36 @@ test "withdrawing and volunteering again doesn't skip the rest" {
   expect not household.is_eligible(104) and household.is_eligible(105)
 }
 
+test "an undo leaves a household as it was, on any day of its stay" {
+  var household = joined_on(100)
+  today = each(100..109)
+  if each(false, true) { household.pause(100, 105) }
+  if each(false, true) {
+    household.plan_retirement(100, 109, by_rotation: each(false, true))
+  }
+
+  before = copy household
+  for _ in 0..2 {
+    household.withdraw(today)
+    expect household.undo_withdrawal(today + 1) fails :nothing_to_undo
+    household.undo_withdrawal(today)
+    expect household.undo_withdrawal(today) fails :nothing_to_undo
+    expect household == before
+  }
+}
+
+test "a withdrawal that ended no stay can't be taken back" {
+  var retired = joined_on(105)
+  retired.plan_retirement(110, 110)
+  (waiting, term_over) = (Household(0, 0, living_in("north")), joined_on(100))
+  var household = each(waiting, invited_on(110), term_over, retired)
+  household.withdraw(110)
+
+  before = copy household
+  expect household.undo_withdrawal(110) fails :nothing_to_undo
+  expect household == before
+}
+
 type Step = move | join | withdraw | volunteer
 type Gap = Int where 0 <= it <= 6
 

@@ -2,11 +2,14 @@
 import server/store
 import ./calendar { Day }
 import ./policy { Days, Policy }
+import ./refusals { Refusal }
 
 pub type Ending = term_over | retired | withdrew
 
 // The household is away from `from` until the day before `until`.
 data Pause { from: Day, until: Day }
+
+data PlannedEnd { day: Day, ending: Ending, by_rotation: Bool }
 
 // The household is on the panel from `start` until the day before `end`. The term and the rest are
 // those that were in force when it joined.
@@ -19,11 +22,21 @@ pub type Stay {
   pub readonly term_days: Days,
   pub readonly rest_days: Days,
   pauses: List<Pause> = [],
+  // How it was going to end, if a withdrawal cut it short. Older releases didn't save this.
+  end_before_withdrawal: PlannedEnd? = none,
 }
   // No household stays past its maximum term.
   claim @start <= @end and @end - @start <= @term_days
   // One that ends sooner is a withdrawal, or counts against the turnover limit.
   claim @ending is not :term_over or @end - @start == @term_days
+  // Both of those will still hold if a withdrawal is taken back.
+  claim if @end_before_withdrawal is some(planned) {
+    @ending is :withdrew
+      and not @by_rotation
+      and @end < planned.day
+      and planned.day - @start <= @term_days
+      and (planned.ending is not :term_over or planned.day - @start == @term_days)
+  }
 
 pub Stay is store.Row
 
@@ -103,4 +116,19 @@ pub fn Stay.end_on(edit self, day: Day, ending: Ending, by_rotation: Bool = fals
   @end = day
   @ending = ending
   @by_rotation = by_rotation
+  @end_before_withdrawal = none
+}
+
+pub fn Stay.withdraw(edit self, today: Day) {
+  proved require @covers(today)
+
+  planned = PlannedEnd { day: @end, ending: @ending, by_rotation: @by_rotation }
+  @end_on(today, :withdrew)
+  @end_before_withdrawal = planned
+}
+
+pub fn Stay.undo_withdrawal(edit self, today: Day) {
+  planned = @end_before_withdrawal else fail Refusal.nothing_to_undo
+  if @end != today { fail Refusal.nothing_to_undo }
+  @end_on(planned.day, planned.ending, planned.by_rotation)
 }
