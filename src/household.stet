@@ -74,13 +74,13 @@ pub fn Household.has_profiles_of(self, earlier: Household, today: Day) -> Bool {
 }
 
 // Whether it has made no choice since `earlier`: its profile is the same, and it hasn't answered an
-// offer, paused, resumed, withdrawn or volunteered.
-pub fn Household.has_choices_of(self, earlier: Household) -> Bool {
+// offer, paused, resumed, withdrawn, taken a withdrawal back or volunteered.
+pub fn Household.has_choices_of(self, earlier: Household, today: Day) -> Bool {
   @profile == earlier.profile
     and @has_withdrawn == earlier.has_withdrawn
     and (@answer_by is not none or earlier.answer_by is none)
     and @stays.size == earlier.stays.size
-    and every at in 0..@stays.size { @stays[at].has_choices_of(earlier.stays[at]) }
+    and every at in 0..@stays.size { @stays[at].has_choices_of(earlier.stays[at], today) }
 }
 
 // Whether it's just as its own withdrawal today would have left `earlier`, but for one more record,
@@ -106,11 +106,12 @@ pub fn Household.joins_on(self, today: Day, policy: Policy, known: Size) -> Bool
 }
 
 // Whether each retirement that a rotation has planned since `earlier` gives it the policy's minimum
-// stay and notice.
+// stay and notice. One that an undo brings back had those when it was planned.
 pub fn Household.is_rotated_fairly(self, earlier: Household?, today: Day, policy: Policy) -> Bool {
   every at, stay in @stays {
     not stay.by_rotation
       or (earlier?.stays.get(at) is some(was) and was.by_rotation and was.end == stay.end)
+      or earlier?.stays.get(at)?.is_withdrawal_of(stay, today) == true
       or (stay.end - stay.start >= policy.rotation_min_stay_days
         and stay.end - today >= policy.rotation_notice_days)
   }
@@ -364,7 +365,7 @@ pub spec fn Household.differs_only_in_end(self, earlier: Household, today: Day) 
 // It's `earlier`, but its stay has been ended today by an early retirement.
 pub spec fn Household.is_just_retired(self, earlier: Household, today: Day) -> Bool {
   identical(self, Household { ..earlier, stays: @stays })
-    and @has_choices_of(earlier)
+    and @has_choices_of(earlier, today)
     and (@is_valid_on(today) or not earlier.is_valid_on(today))
     and @has_stays_of(earlier, today)
     and @current_stay(today) is none

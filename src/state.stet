@@ -121,7 +121,9 @@ pub State is saved_state.Stored {
 
     speaks_for_itself = households.all_changes(before.households, (id, old_row, new_row) => {
       id == tx.user_id
-        or (old_row is some(earlier) and new_row is some(row) and row.has_choices_of(earlier))
+        or (old_row is some(earlier)
+          and new_row is some(row)
+          and row.has_choices_of(earlier, today))
         or is_recorded_withdrawal(old_row, new_row, tx, today)
     })
 

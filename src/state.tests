@@ -285,6 +285,54 @@ test "a household can pause or withdraw on the eve of a rotation's retirement" {
   expect broken == ""
 }
 
+// The rotation's retirement is nearer than its notice by now.
+test "a withdrawal can be taken back on its day, and not the next" {
+  (today, by_rotation) = (each(199, 200), each(false, true))
+  broken = broken_rule(
+    state => edit_household(edit state, "ann", ann => ann.undo_withdrawal(199)),
+    today,
+    prepare: state => edit_household(edit state, "ann", ann => {
+      if by_rotation { ann.plan_retirement(0, 210, by_rotation) }
+      ann.withdraw(199)
+    }),
+  )
+
+  expect broken == if today == 199 { "" } else { keeps_past }
+}
+
+test "an undo can't change a stay's pause, its end, or who planned that" {
+  slip = each("none", "pause", "end", "rotation")
+  var ann = member(0, Policy {})
+  if slip != "pause" { ann.pause(5, 9) }
+  ann.plan_retirement(5, if slip == "end" { 201 } else { 200 }, by_rotation: slip == "rotation")
+  broken = broken_rule(
+    state => state.households.put("ann", ann),
+    today: 5,
+    prepare: state => edit_household(edit state, "ann", household => {
+      household.pause(5, 9)
+      household.plan_retirement(5, 200)
+      household.withdraw(5)
+    }),
+  )
+
+  expect broken == if slip == "none" { "" } else { keeps_past }
+}
+
+test "only a household takes back its withdrawal, even if it has volunteered since" {
+  (id, role, volunteers) = (each("ann", "bo"), each(Role.all), each(false, true))
+  broken = broken_rule(
+    state => edit_household(edit state, id, household => household.undo_withdrawal(0)),
+    prepare: state => edit_household(edit state, id, household => {
+      household.withdraw(0)
+      if volunteers { household.volunteer(0) }
+    }),
+    role: role,
+  )
+
+  is_own = id == "ann" and role is :household
+  expect broken == if is_own { "" } else { "only a household answers for itself" }
+}
+
 test "no retirement takes a month past the turnover limit" {
   rule = "no retirement takes a month past the turnover limit"
   expect broken_rule(state => retire(edit state, "ann", 30)) == rule

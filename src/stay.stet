@@ -73,12 +73,12 @@ pub fn Stay.pause_until(edit self, today: Day, until: Day) {
 }
 
 // Whether it's the same stay as `earlier`, and differs only in what was still to come on `today`.
-// One that had ended keeps its end, and so its rest.
+// One that had ended keeps its end, and so its rest, unless today's withdrawal is taken back.
 pub fn Stay.continues(self, earlier: Stay, today: Day) -> Bool {
   has_same_terms =
     @start == earlier.start and @term_days == earlier.term_days and @rest_days == earlier.rest_days
   has_fair_end = if earlier.end <= today {
-    @end == earlier.end and @ending == earlier.ending
+    self == earlier or earlier.is_withdrawal_of(self, today)
   } else {
     today <= @end
   }
@@ -89,9 +89,24 @@ pub fn Stay.continues(self, earlier: Stay, today: Day) -> Bool {
       or every day in @start..today { @is_paused_on(day) == earlier.is_paused_on(day) })
 }
 
-// Whether it has the pauses of `earlier`, and no withdrawal that's new since then.
-pub fn Stay.has_choices_of(self, earlier: Stay) -> Bool {
-  @pauses == earlier.pauses and (@ending is not :withdrew or earlier.ending is :withdrew)
+// Whether it's just what a withdrawal on that day makes of `running`.
+pub fn Stay.is_withdrawal_of(self, running: Stay, day: Day) -> Bool {
+  Stay { end, ending, by_rotation, .. } = running
+  running.covers(day)
+    and self == Stay {
+      ..running,
+      end: day,
+      ending: :withdrew,
+      by_rotation: false,
+      end_before_withdrawal: PlannedEnd { day: end, ending, by_rotation },
+    }
+}
+
+// Whether it has the pauses of `earlier`, and no withdrawal has been made or taken back since then.
+pub fn Stay.has_choices_of(self, earlier: Stay, today: Day) -> Bool {
+  @pauses == earlier.pauses
+    and (@ending is not :withdrew or earlier.ending is :withdrew)
+    and not earlier.is_withdrawal_of(self, today)
 }
 
 // It's `earlier` with another end.
