@@ -58,6 +58,7 @@ sessions that it has go on working. Wrong passwords don't count.
 | | `POST /household/accept`, `/decline` | Answers its offer |
 | | `POST /household/pause`, `/resume` | Pauses with `{"until":DATE}`, the first day back, or with `{}` until it resumes |
 | | `POST /household/withdraw`, `/volunteer` | Leaves the panel and the pool at once, or goes back into the pool |
+| | `POST /household/undo-withdrawal` | Goes on with the stay that a withdrawal ended today |
 | analyst | `GET /membership/DATE` | Lists that day's valid members, with their groups on that day |
 | | `GET /balance` | Shows each group's target, members, open offers and shortfall |
 | | `GET /forecast?months=12` | Counts each month's departures, and the members and shortfall at its end if nobody joins |
@@ -79,6 +80,12 @@ A withdrawal that a manager records does what the household's own would do that 
 limit doesn't apply. It stays in the household's `recorded_withdrawals` for good, oldest first, with `on`
 and `reason`. The managers' routes add `by`, the name of the account that recorded it. If the household
 has already withdrawn, nothing is saved.
+
+A household can take back a withdrawal that ended its stay, its own or a recorded one, until midnight UTC.
+The same stay goes on, with any pause or planned retirement that it had, even if the household has since
+volunteered or withdrawn again. A new profile, the records and other households' offers all stand. With no
+such stay, or if an older release saved the withdrawal, the reply is 409 `nothing_to_undo`. It's 409
+`over_turnover_limit` if the month of the stay's planned retirement no longer has room for it.
 
 | Setting | Default | Meaning |
 |-|-|-|

@@ -12,6 +12,7 @@ import ./policy { Policy }
 import ./profile { People, Profile, Region }
 import ./refusals { Refusal }
 import ./state { database, State }
+import ./turnover
 import ./views { HouseholdView }
 
 pub fn add_routes(edit router: http.Router<Text>) {
@@ -23,6 +24,7 @@ pub fn add_routes(edit router: http.Router<Text>) {
   router.write("POST /household/resume", resume)
   router.write("POST /household/withdraw", withdraw)
   router.write("POST /household/volunteer", volunteer)
+  router.write("POST /household/undo-withdrawal", undo_withdrawal)
 }
 
 fn show(caller: SignedIn<Text>) -> HouseholdView {
@@ -111,6 +113,15 @@ fn withdraw(caller: SignedIn<Text>, request: Request) -> Response {
 fn volunteer(caller: SignedIn<Text>, request: Request) -> Response {
   database.write(request, without_keys(caller), (state, tx) => {
     change_own(edit state, tx, (household, today, _) => household.volunteer(today))
+  })
+}
+
+// This mustn't use the store's reserve, or withdrawing and undoing in turn could use it all up.
+fn undo_withdrawal(caller: SignedIn<Text>, request: Request) -> Response {
+  database.write(request, without_keys(caller), (state, tx) => {
+    today = state.today(tx.now)
+    household = turnover.undo_withdrawal(edit state, tx.user_id, today)
+    http.json_of(200, views.of_household(tx.user_id, household, today, :itself))
   })
 }
 

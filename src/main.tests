@@ -185,26 +185,27 @@ test "sign-ins come back each day, even while the panel's date stands still" wit
 
 // The least role that may use each route, as README.md has it. Anyone may use one with none.
 table least_role(route: Str) -> Role? {
-  "POST /signup"              => none
-  "POST /login"               => none
-  "GET /healthz"              => none
-  "POST /logout"              => :household
-  "GET /regions"              => :household
-  "GET /household"            => :household
-  "PUT /household"            => :household
-  "POST /household/accept"    => :household
-  "POST /household/decline"   => :household
-  "POST /household/pause"     => :household
-  "POST /household/resume"    => :household
-  "POST /household/withdraw"  => :household
-  "POST /household/volunteer" => :household
-  "GET /membership/:date"     => :analyst
-  "GET /balance"              => :analyst
-  "GET /forecast"             => :analyst
-  "GET /departures"           => :analyst
-  "GET /policy"               => :analyst
-  "GET /targets"              => :analyst
-  else                        => :manager
+  "POST /signup"                    => none
+  "POST /login"                     => none
+  "GET /healthz"                    => none
+  "POST /logout"                    => :household
+  "GET /regions"                    => :household
+  "GET /household"                  => :household
+  "PUT /household"                  => :household
+  "POST /household/accept"          => :household
+  "POST /household/decline"         => :household
+  "POST /household/pause"           => :household
+  "POST /household/resume"          => :household
+  "POST /household/withdraw"        => :household
+  "POST /household/volunteer"       => :household
+  "POST /household/undo-withdrawal" => :household
+  "GET /membership/:date"           => :analyst
+  "GET /balance"                    => :analyst
+  "GET /forecast"                   => :analyst
+  "GET /departures"                 => :analyst
+  "GET /policy"                     => :analyst
+  "GET /targets"                    => :analyst
+  else                              => :manager
 }
 
 // A new route is taken to be for managers until it's listed above.
@@ -1216,6 +1217,168 @@ test "data from before rotations opens with the default settings, and none to ca
   })
 }
 
+// Ann joined on 2027-03-31, Bo is waiting for her place, and today is 2027-06-10. The scene is
+// given root, Ann and Bo.
+fn with_ann_and_bo(scene: fn(TestClient, TestClient, TestClient)) {
+  with_server(() => {
+    _ = fill_panel(skip_to("2027-03-31"), ["ann"])
+    root = skip_to("2027-06-10")
+    scene(root, log_in("ann"), register("bo", "north"))
+  })
+}
+
+fn withdraw(client: TestClient) { expect act(client, "withdraw").status() == 200 }
+
+fn undo(client: TestClient) -> Reply { act(client, "undo-withdrawal") }
+
+// Returns the error of an undo that gets 409 and changes nothing.
+fn refused_undo(client: TestClient) -> Text {
+  before = client.get("/household").body
+  reply = undo(client)
+  expect reply.status() == 409 and client.get("/household").body == before
+  reply.text_at("error")
+}
+
+fn reports(analyst: TestClient) -> List<Text> {
+  ["/membership/2027-06-10", "/balance", "/forecast?months=60", "/departures"].map(
+    path => analyst.get(path).body
+  )
+}
+
+test "a household takes back a withdrawal, and can do so again" with scenarios {
+  with_ann_and_bo((root, ann, _) => {
+    before = reports(root)
+    for _ in 0..2 {
+      expect act(ann, "withdraw").text_at("stays.0.rested_on") == "2028-06-09"
+      reply = undo(ann)
+      expect reply.status() == 200 and reply.body == ann.get("/household").body
+      expect reply.text_at("status") == "member" and reply.int_at("stays.size") == 1
+      expect ["joined_on", "leaves_on", "ending", "rested_on"].map(
+        it => reply.text_at("stays.0.{it}")
+      ) == ["2027-03-31", "2029-03-30", "term_over", "2030-03-30"]
+      expect refused_undo(ann) == "nothing_to_undo" and reports(root) == before
+    }
+
+    move_clock(day)
+    expect members_on(root, "2027-06-10") == [id_of(ann)]
+  })
+}
+
+test "an undo brings back a pause, even after a restart" with scenarios {
+  with_ann_and_bo((_, ann, _) => {
+    expect act(ann, "pause", `{"until":"2027-06-20"}`).status() == 200
+    withdraw(ann)
+    power_loss()
+    start([])
+    reply = undo(ann)
+    expect reply.text_at("status") == "paused" and reply.text_at("resumes_on") == "2027-06-20"
+  })
+}
+
+test "a household takes back a recorded withdrawal, and the record stays" with scenarios {
+  with_ann_and_bo((root, ann, _) => {
+    expect record_withdrawal(root, ann, "gone").status() == 200
+    reply = undo(ann)
+    expect reply.text_at("status") == "member"
+    expect reply.json_at("recorded_withdrawals") == `[{"on":"2027-06-10","reason":"gone"}]`
+  })
+}
+
+test "an undo brings back a planned retirement" with scenarios {
+  with_ann_and_bo((root, ann, _) => {
+    set_policy(root, `{"monthly_turnover_limit":2}`)
+    expect retire(root, ann, "2027-09-01") == 204
+    withdraw(ann)
+    expect undo(ann).status() == 200
+
+    reply = root.get("/departures")
+    expect reply.text_at("departures.0.leaves_on") == "2027-09-01"
+    expect reply.text_at("departures.0.ending") == "retired"
+  })
+}
+
+test "an undo is refused while its retirement's month has no room" with scenarios {
+  is_place_taken = each(false, true)
+  with_cohort((root, homes) => {
+    [ann, bo, cy, _, _] = homes else panic("five have joined")
+    expect retire(root, ann, "2027-09-01") == 204 and retire(root, bo, "2027-09-30") == 204
+    withdraw(ann)
+    if is_place_taken {
+      expect retire(root, cy, "2027-09-15") == 204
+    } else {
+      set_policy(root, `{"monthly_turnover_limit":1}`)
+    }
+
+    expect refused_undo(ann) == "over_turnover_limit"
+    expect cancel_retirement(root, bo) == 204
+    expect undo(ann).text_at("stays.0.leaves_on") == "2027-09-01"
+  })
+}
+
+test "an undo brings back a rotation's retirement on its eve, which can still be canceled"
+    with scenarios {
+  with_cohort((earlier, _) => {
+    expect moves_in(earlier, rotate(earlier, 4)) == ["ed 2029-02-28"]
+    (root, ed) = (skip_to("2029-02-27"), log_in("ed"))
+    before = reports(root)
+    withdraw(ed)
+    expect cancel_rotation(root) == []
+    expect undo(ed).status() == 200 and reports(root) == before
+    expect cancel_rotation(root) == ["ed"]
+  })
+}
+
+test "an undo leaves a new profile, and another household's offer" with scenarios {
+  with_ann_and_bo((root, ann, bo) => {
+    withdraw(ann)
+    expect act(ann, "volunteer").status() == 200 and put_profile(ann, "north", 4).status() == 200
+    expect invite(root) == [id_of(bo)]
+
+    reply = undo(ann)
+    expect reply.text_at("status") == "member" and reply.int_at("size") == 4
+    expect status_of(bo) == "invited"
+    expect root.get("/membership/2027-06-09").text_at("members.0.size") == "2"
+  })
+}
+
+test "an undo restores the first terms, after a second withdrawal and a new policy" with scenarios {
+  with_ann_and_bo((root, ann, _) => {
+    before = ann.get("/household").body
+    for action in ["withdraw", "volunteer", "withdraw"] { expect act(ann, action).status() == 200 }
+    set_policy(root, `{"max_stay_days":10,"rest_days":1}`)
+    expect undo(ann).body == before
+  })
+}
+
+test "yesterday's withdrawal can't be taken back, even by withdrawing again" with scenarios {
+  volunteers = each(false, true)
+  with_ann_and_bo((_, ann, _) => {
+    withdraw(ann)
+    move_clock(day)
+    if volunteers { expect act(ann, "volunteer").status() == 200 }
+    withdraw(ann)
+    expect refused_undo(ann) == "nothing_to_undo" and status_of(ann) == "withdrawn"
+    expect ann.get("/household").text_at("stays.0.leaves_on") == "2027-06-10"
+  })
+}
+
+test "a withdrawal after a retirement, or from the pool, can't be taken back" with scenarios {
+  with_ann_and_bo((root, ann, bo) => {
+    set_policy(root, `{"monthly_turnover_limit":2}`)
+    expect retire(root, ann, "2027-06-10") == 204
+    for client in [ann, bo] {
+      withdraw(client)
+      expect refused_undo(client) == "nothing_to_undo"
+    }
+  })
+}
+
+test "an undo takes a caller who is signed in, and has a household" with scenarios {
+  with_server(() => {
+    expect undo(anonymous()).status() == 401 and undo(sign_up("cy")).status() == 404
+  })
+}
+
 // A customer is one member of the panel. On the way, it uses the routes that need a certain state.
 fn set_up_customer(name: Str) -> Customer {
   (owner, spare, root) = (register(name, "north"), log_in(name), log_in("root"))
@@ -1231,6 +1394,7 @@ fn set_up_customer(name: Str) -> Customer {
   move_clock(day)
   expect invite(root).has(id_of(owner)) and act(owner, "accept").status() == 200
   expect act(owner, "pause", `{}`).status() == 200 and act(owner, "resume").status() == 200
+  expect act(owner, "withdraw").status() == 200 and undo(owner).status() == 200
   tomorrow = root.get("/balance").text_at("counted_on")
   expect retire(root, owner, tomorrow) == 204 and cancel_retirement(root, owner) == 204
   expect preview_rotation(root, 1).status() == 200 and rotate(root, 1).status() == 200
@@ -1271,6 +1435,7 @@ test "a household can't tell what another has done" with scenarios {
     // These only work in the right order, so the test wouldn't find them by itself.
     expect act(cy, "decline").status() == 200 and act(bo, "accept").status() == 200
     expect act(bo, "pause", `{}`).status() == 200 and act(bo, "resume").status() == 200
+    expect act(bo, "withdraw").status() == 200 and undo(bo).status() == 200
   })
 }
 

@@ -3,6 +3,7 @@ import error
 import time { YearMonth }
 import ./calendar { Day }
 import ./gaps { Gaps }
+import ./household { Household }
 import ./profile { Traits }
 import ./refusals { Refusal }
 import ./state { State, count_after_round, stays_within_limit }
@@ -13,7 +14,7 @@ pub fn plan(edit state: State, id: Str, today: Day, day: Day, by_rotation: Bool 
   claim if succeeds and (old state).is_within_limit(today) { state.is_within_limit(today) }
 
   retire(edit state, id, today, day, by_rotation)
-  if room_in(state, calendar.month_of(day)) < 0 { fail Refusal.over_turnover_limit.to_error() }
+  check_limit(state, day)
   proof stays_within_limit(old state, state, today)
 }
 
@@ -28,6 +29,23 @@ pub fn cancel(edit state: State, id: Str, today: Day) {
   var household = error.found(state.households.get(id))
   household.cancel_retirement(today) catch refusal { fail refusal.to_error() }
   state.households.put(id, household)
+}
+
+// A withdrawal gives a planned retirement's place back, so its month may have no room for it now.
+pub fn undo_withdrawal(edit state: State, id: Str, today: Day) -> Household {
+  var household = error.found(state.households.get(id))
+  household.undo_withdrawal(today) catch refusal { fail refusal.to_error() }
+  state.households.put(id, household)
+  if household.current_stay(today) is some(stay) and stay.ending is :retired {
+    check_limit(state, stay.end)
+  }
+
+  household
+}
+
+// Fails if that day's month is past the turnover limit.
+fn check_limit(state: State, day: Day) {
+  if room_in(state, calendar.month_of(day)) < 0 { fail Refusal.over_turnover_limit.to_error() }
 }
 
 // A member's groups may differ by the day that's looked ahead to, since a new year may begin.
