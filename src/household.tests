@@ -119,7 +119,7 @@ test "a withdrawal that ended no stay can't be taken back" {
   expect household == before
 }
 
-type Step = move | join | withdraw | volunteer
+type Step = move | join | withdraw | volunteer | undo_withdrawal
 type Gap = Int where 0 <= it <= 6
 
 test "a household has no more old profiles than days served" (steps: List<(Gap, Step)>) {
@@ -134,6 +134,7 @@ test "a household has no more old profiles than days served" (steps: List<(Gap, 
       }
       :withdraw => household.withdraw(today)
       :volunteer => if household.has_withdrawn { household.volunteer(today) }
+      :undo_withdrawal => household.undo_withdrawal(today) catch :nothing_to_undo {}
     }
 
     days_served = household.stays.sum(stay => min(stay.end, today) - stay.start)

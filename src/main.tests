@@ -1379,6 +1379,83 @@ test "an undo takes a caller who is signed in, and has a household" with scenari
   })
 }
 
+test "an undo and a retirement at the same time can't share a month's last place" with scenarios {
+  with_server(() => {
+    root = log_in("root")
+    set_policy(root, `{"monthly_turnover_limit":1}`)
+    [ann, bo] = fill_panel(root, ["ann", "bo"]) else panic("two have joined")
+    expect retire(root, ann, "2027-09-01") == 204
+    withdraw(ann)
+
+    path = "/households/{id_of(bo)}/retirement"
+    replies = simulate(only: [], () => tasks.map_index(3, i => {
+      if i < 2 { undo(ann) } else { root.put(path, `{"leaves_on":"2027-09-02"}`) }
+    }))
+
+    accepted = if status_of(ann) == "member" { 200 } else { 204 }
+    expect replies.map(reply => reply.status()).sorted() == [accepted, 409, 409]
+  })
+}
+
+test "whatever fails, an undo is saved whole, or can be tried again" with scenarios {
+  with_server(() => {
+    [ann] = fill_panel(log_in("root"), ["ann"]) else panic("one has joined")
+    before = ann.get("/household").body
+    withdraw(ann)
+
+    reply = simulate(() => undo(ann))
+    if status_of(ann) == "withdrawn" {
+      expect reply.end is not :status(200) and undo(ann).status() == 200
+    }
+
+    expect ann.get("/household").body == before
+  })
+}
+
+test "an undo doesn't use a full disk's reserve" with scenarios {
+  with_ann_and_bo((_, ann, _) => {
+    main_host().edit_disk(disk => disk.free_bytes = 0)
+    withdraw(ann)
+    expect undo(ann).status() == 507 and status_of(ann) == "withdrawn"
+  })
+}
+
+test "an undo works until midnight, and setting the clock back doesn't reopen it" with scenarios {
+  with_ann_and_bo((root, ann, _) => {
+    withdraw(ann)
+    move_clock(15h - 1m)
+    expect undo(ann).status() == 200
+    withdraw(ann)
+
+    move_clock(1m)
+    expect refused_undo(ann) == "nothing_to_undo"
+    expect becomes_true(10s, () => root.get("/membership/2027-06-10").json_at("is_final") == "true")
+    move_clock(-1h)
+    expect refused_undo(ann) == "nothing_to_undo"
+  })
+}
+
+// No scene can sign in with a password that a real build saved, so this opens the store itself.
+test "an older release's withdrawal can't be taken back, even on its day"
+    with Fs, Disk, FileInfo, FileControl = system.FakeDisk.new() {
+  Fs.files["data/state.1"] = old_data
+  with saved_state.Store = database.open() {
+    [ann, bo, _] = database.state().households.all().values() else panic("three have registered")
+    today = time.Date { year: 2027, month: 1, day: 7 }.day_number()
+    expect bo.stays[0].end == today and bo.stays[0].ending is :withdrew
+
+    var withdrawn = copy bo, member = copy ann
+    expect withdrawn.undo_withdrawal(today) fails :nothing_to_undo
+    withdrawn.volunteer(today)
+    withdrawn.withdraw(today)
+    expect withdrawn.undo_withdrawal(today) fails :nothing_to_undo
+
+    member.withdraw(today)
+    member.undo_withdrawal(today)
+    expect member == ann
+  }
+}
+
 // A customer is one member of the panel. On the way, it uses the routes that need a certain state.
 fn set_up_customer(name: Str) -> Customer {
   (owner, spare, root) = (register(name, "north"), log_in(name), log_in("root"))

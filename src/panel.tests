@@ -28,6 +28,7 @@ type Step =
   | withdraw(Who)
   | record_withdrawal(Who)
   | volunteer(Who)
+  | undo_withdrawal(Who)
   | change(Who, Kind)
   | retire(Who, in_days: Wanted)
   | cancel_retirement(Who)
@@ -35,6 +36,8 @@ type Step =
   | set_terms(stay: Few, rest: Few, lookahead: Wanted)
   | set_targets([Wanted; 6])
   | set_turnover_limit(Wanted)
+
+data Place { term: Int, pause: Int, retires_on: Int? }
 
 // Each count is of days that are left, including today.
 data Home {
@@ -47,6 +50,7 @@ data Home {
   pause: Int = 0,
   retires_on: Int? = none,
   is_out: Bool = false,
+  gave_up_today: Place? = none,
   days_in_line: Int = 0,
   days_served: Int = 0,
 }
@@ -163,6 +167,7 @@ fn Model.next_day(edit self) {
   for edit home in @homes {
     home.days_in_line = if home.is_eligible() { home.days_in_line + 1 } else { 0 }
     home.days_served += 1
+    home.gave_up_today = none
     home.rest = max(home.rest - 1, 0)
     home.offer = max(home.offer - 1, 0)
     home.cooling = max(home.cooling - 1, 0)
@@ -202,8 +207,22 @@ fn Model.act(edit self, who: Int, step: Step) -> Bool {
     :pause(_, days) if home.term > 0 => home.pause = days else home.term
     :resume(_) if home.pause > 0 => home.pause = 0
     :withdraw(_) | :record_withdrawal(_) => {
-      if home.term > 0 { home.leave() }
+      if home.term > 0 {
+        home.gave_up_today = Place {
+          term: home.term,
+          pause: home.pause,
+          retires_on: home.retires_on,
+        }
+
+        home.leave()
+      }
+
       home = Home { ..home, offer: 0, is_out: true, days_in_line: 0 }
+    }
+    :undo_withdrawal(_) => {
+      Place { term, pause, retires_on } = home.gave_up_today else return false
+      if retires_on is some(day) and @retirements_in(month(day)) >= @turnover_limit { return false }
+      home = Home { ..home, term, pause, retires_on, rest: 0, is_out: false, gave_up_today: none }
     }
     :volunteer(_) if home.is_out => home.is_out = false
     :change(_, kind) => home.kind = kind
@@ -269,6 +288,7 @@ fn act(edit state: State, today: Day, id: Str, step: Step) -> Bool {
       :withdraw(_) => home.withdraw(today)
       :record_withdrawal(_) =>
         home.record_withdrawal(RecordedWithdrawal { on: today, reason: :asked, by: "mia" })
+      :undo_withdrawal(_) => home = turnover.undo_withdrawal(edit draft, id, today)
       :volunteer(_) => home.volunteer(today)
       :change(_, kind) => home.set_profile(today, profile_of(kind))
       else => {}
@@ -334,6 +354,7 @@ fn take_step(edit state: State, edit model: Model, step: Step) {
         | :withdraw(who)
         | :record_withdrawal(who)
         | :volunteer(who)
+        | :undo_withdrawal(who)
         | :change(who, _)
         | :retire(who, _)
         | :cancel_retirement(who) => {
@@ -396,6 +417,26 @@ test "rounds around the new year agree with the model" (
   ]
 
   compare(kinds, [3; 6], opening + steps)
+}
+
+// Generated steps seldom have one household withdraw and undo on the same day, so this one does.
+test "an undo agrees with the model, whatever has happened since the withdrawal" (
+  kinds: [Kind; 5],
+  who: Who,
+  retires_in: Wanted,
+  pause_days: Few?,
+  meanwhile: [Step; 3],
+  steps: List<(Step, Bool)>,
+) {
+  opening: List<(Step, Bool)> = [
+    (:invite_and_accept, false),
+    (:pause(who, pause_days), true),
+    (:retire(who, retires_in), false),
+    (:withdraw(who), false),
+  ]
+
+  undoing = meanwhile.map(step => (step, false)) + [(Step.undo_withdrawal(who), false)]
+  compare(kinds, [3; 6], opening + undoing + steps)
 }
 
 // Each of these 200 members has edited its profile every day, and is due to be retired. Together,
