@@ -5,6 +5,7 @@ import exec
 import json { Json }
 import settings
 import tasks
+import time
 import unix
 import web
 import server/members
@@ -19,6 +20,7 @@ import /src/state { database, State }
 
 const region_count = 1_000
 const batch_size = 2_000
+const password = "a long password"
 
 // The store's rules don't let a stay be backdated, so the households' history is written under a
 // clock that has been set back.
@@ -44,12 +46,15 @@ fn join(edit state: State, tx: Tx, n: Int) {
   state.households.put(tx.user_id, household)
 }
 
-// Signing up so many would take hours, so they're written straight to the store.
+// Signing up so many would take hours, so they're written straight to the store. Only the first
+// can sign in.
 fn add_accounts() -> List<Text> {
+  first_hash = members.hash_password(password, database)
   var ids = List<Text>()
   for first in 0..max_accounts by batch_size {
     ids += database.change(rules.no_caller(), (_, tx) => List.filled_by(batch_size, i => {
-      members.add_account(edit tx, "home{first + i}", members.no_password(), database).id
+      hash = if first + i == 0 { first_hash } else { members.no_password() }
+      members.add_account(edit tx, "home{first + i}", hash, database).id
     }))
   }
 
@@ -91,7 +96,7 @@ pub fn start() -> exec.Child {
   program = settings.program("PROGRAM") else panic("PROGRAM isn't set")
   admin = [
     exec.EnvVar { name: "ADMIN_NAME", value: "root" },
-    exec.EnvVar { name: "ADMIN_PASSWORD", value: "a long password" },
+    exec.EnvVar { name: "ADMIN_PASSWORD", value: password },
   ]
 
   options = exec.Start {
@@ -136,14 +141,38 @@ fn set_region_targets(api: web.Client, each: Int) {
 data Login is Json { name: Text, password: Text }
 data LoggedIn is Json { token: Text }
 
-pub fn log_in() -> web.Client {
+fn log_in_as(name: Str) -> web.Client {
   url = settings.url("URL") else panic("URL isn't set")
   var api = web.Client { site: web.site(url) }
-  login = Login { name: "root", password: "a long password" }
+  login = Login { name, password }
   api.auth =
     web.bearer_from_secret(api.post_json<LoggedIn>("/login", json.encode(login)).token, url)
+  api
+}
+
+pub fn log_in() -> web.Client {
+  api = log_in_as("root")
   _ = call(api, "PATCH", "/policy", `{"invites_hourly":false,"monthly_turnover_limit":1000000}`)
   api
+}
+
+// An undo has the most to do if it brings back a retirement, since it counts that month's.
+fn undo_before_retirement(api: web.Client) {
+  home = log_in_as("home0")
+  id = call(home, "GET", "/household").at("id").text()
+  tomorrow = json.object().put("leaves_on", time.date(Clock.now() + 24h)).finish()
+  _ = api.request("/households/{id}/retirement", web.Request {
+    method: "PUT",
+    body: :json(tomorrow),
+  })
+
+  before = call(home, "GET", "/household").root().json()
+  _ = call(home, "POST", "/household/withdraw")
+  if call(home, "POST", "/household/undo-withdrawal").root().json() != before {
+    panic("an undo didn't restore the stay")
+  }
+
+  _ = call(home, "POST", "/household/withdraw")  // This gives the month's place back.
 }
 
 fn main() {
@@ -177,6 +206,7 @@ fn main() {
     call(api, "POST", "/retirements", "\{}").at("households").items().count(),
     max_round,
   )
+  undo_before_retirement(api)
   _ = call(api, "PATCH", "/policy", `{"monthly_turnover_limit":5000}`)
 
   // The month's turnover limit is now used up, but that doesn't stop a withdrawal.
