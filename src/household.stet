@@ -244,6 +244,12 @@ pub fn Household.withdraw(edit self, today: Day) {
     not @has_offer(day) and not @is_eligible(day) and (day < today or not @is_member_on(day))
   }
 
+  claim if (old self).current_stay(today) is some(running) {
+    @was_withdrawn_from(running, today)
+  } else {
+    @stays == old @stays
+  }
+
   if @current_stay(today) is not none { @stays[@stays.size - 1].withdraw(today) }
   @answer_by = none
   @has_withdrawn = true
@@ -264,6 +270,20 @@ pub fn Household.record_withdrawal(edit self, take record: RecordedWithdrawal) {
 // Goes on with the stay that a withdrawal ended today. That may bring back a planned retirement,
 // and this leaves the turnover limit to its caller.
 pub fn Household.undo_withdrawal(edit self, today: Day) {
+  claim @has_same_past(old self, today)
+  claim if succeeds {
+    self == Household { ..old self, stays: @stays, has_withdrawn: false }
+      and @current_stay(today) is some(stay)
+      and (old self).was_withdrawn_from(stay, today)
+  } else {
+    self == old self
+  }
+
+  // Any stay that a withdrawal ended today can be had back.
+  claim every running: Stay {
+    if (old self).was_withdrawn_from(running, today) { succeeds }
+  }
+
   if @stays.is_empty() { fail Refusal.nothing_to_undo }
   @stays[@stays.size - 1].undo_withdrawal(today)
   @has_withdrawn = false
@@ -373,6 +393,10 @@ pub spec fn Household.is_just_retired(self, earlier: Household, today: Day) -> B
     and every day: Day {
       day == today or not @is_retired_on(day) or earlier.is_retired_on(day)
     }
+}
+
+spec fn Household.was_withdrawn_from(self, running: Stay, day: Day) -> Bool {
+  @stays.last() is some(stay) and stay.is_withdrawal_of(running, day)
 }
 
 // Analysts see the same for each day before today.

@@ -147,3 +147,18 @@ pub fn Stay.undo_withdrawal(edit self, today: Day) {
   if @end != today { fail Refusal.nothing_to_undo }
   @end_on(planned.day, planned.ending, planned.by_rotation)
 }
+
+// The store only saves a stay that `continues` the one before. So once a withdrawal has ended it,
+// it can only go back to exactly what it was, and only on that day.
+pub proof fn undo_is_exact(
+  before: Stay,
+  withdrawn: Stay,
+  later: Stay,
+  withdrawn_on: Day,
+  today: Day,
+) {
+  require before.ending is not :withdrew, withdrawn.is_withdrawal_of(before, withdrawn_on)
+  require withdrawn_on <= today, later.continues(withdrawn, today)
+
+  claim later == withdrawn or (later == before and today == withdrawn_on)
+}
