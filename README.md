@@ -159,11 +159,16 @@ One rotation moves at most `limit` members, which is 5,000 unless you lower it.
   day, or a member's profile on that day. That the date follows the clock, and that
   `GET /membership` reports what's stored, are only tested.
 - *Answering for oneself.* Only a household itself registers, sets its profile, accepts, declines,
-  pauses, resumes or volunteers. That signing in finds the right account and role is only tested.
+  pauses, resumes, takes back a withdrawal or volunteers. That signing in finds the right account and
+  role is only tested.
 - *Recorded withdrawals.* Anyone else who withdraws a household is a manager or an admin, and adds one
   record, with that day's date and their own name. The household is otherwise just as its own withdrawal
   would have left it. No record is added in any other way, or is ever changed or removed. That the reason
   is the one that was sent, and what the routes show of a record, are only tested.
+- *Undos.* Once a withdrawal has ended a stay, the stay can only change back to exactly what it was, and
+  only on that day. An undo leaves the household no longer withdrawn, and changes nothing else about it.
+  That the route accepts one whenever the turnover limit allows, and saves nothing when it refuses, are
+  only tested.
 - *Rotations.* Each retirement that a rotation reports moves a member that had none planned to the same day
   of an earlier month, or to the last day of a shorter one, and gives it the minimum stay and the notice.
   Only when and why those stays end is changed. No month is filled past `max_departures`, or emptied below
@@ -186,11 +191,13 @@ stay and notice, and the turnover limit.
   than one withdrawal on a full disk.
 - The limit on sign-ins, and that others can leave on a full disk after one account has tried 1,500.
   How long the reserve lasts was measured by hand, on a simulated disk.
-- That data from before withdrawals could be recorded, or from before rotations, still opens.
+- That data from before withdrawals could be recorded, or from before rotations, still opens, and that
+  an older release's withdrawal can't be taken back.
 - Who may use each route, which is tried for every route and every role.
 - That a household can't see another. Its replies are compared with and without another household's
-  registering, moving, accepting or withdrawing. Whether it's invited does depend on the others.
-- Rounds of invitations and of retirements, pauses, withdrawals, planned retirements and each day's
+  registering, moving, accepting or withdrawing. Whether it's invited does depend on the others, and so
+  does whether a month has room for its undo.
+- Rounds of invitations and of retirements, pauses, withdrawals, undos, planned retirements and each day's
   membership are compared with a plain model, with a lookahead and across a new year.
 - Rotations and their canceling are compared with another plain model, on panels of up to 40 households.
 - test/run.stet runs the built server with 200,000 households, where a round takes about 0.1 s.

@@ -421,7 +421,7 @@ test "a withdrawal can be repeated the next day, with the disk still full" with 
   })
 }
 
-// The store's reserve has room for about 4,600 withdrawals.
+// The store's reserve has room for about 4,000 withdrawals.
 test "repeated withdrawals don't use up the room that another household needs" with scenarios {
   set_time_limit(5m)
   with_server(() => {
