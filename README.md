@@ -133,53 +133,50 @@ One rotation moves at most `limit` members, which is 5,000 unless you lower it.
 
 ## What's checked
 
-**Proved,** for every route and the hourly round, taking the store's own code on trust
-- *Terms.* A stay begins on the day that it's saved, with the term and the rest that are in force,
-  and keeps them. No stay is longer than its term, and a household is only a member during a stay.
-- *Rests.* No stay begins before the rest that follows an earlier one is over, and a stay's end is
-  never moved to a day that has passed. A household that's on the panel, is resting or has withdrawn
-  gets no offer. Accepting an open offer makes a household a member for each day of its term.
-- *Pauses.* Pausing takes a household out of the membership until its first day back, and resuming
-  puts it back in that day's. That either is accepted, and that a pause ends by itself, are only
-  tested.
-- *Invitations.* Each group's gap is its target, less each member and each open offer once, and no
-  household is both. Members are counted as of the end of the lookahead. Every pick of a round fills
-  as many shortages as any eligible household that's left could, and a tie goes to the first in line.
-  A round only stops at its limit, or when nobody would help. The picks get offers, and no other
-  household is changed. package.stet lets no other module of the server invite a household. The claims
-  share the code's own tests of one household: whether it's eligible or a member, which groups it's
-  in, and its place in line. Beyond the points above, those are only tested.
-- *Turnover.* Neither this month nor a later one ever has more early retirements than the limit, even
-  when the limit is lowered. A stay that ends before its term is one of those, or a withdrawal. That a
-  retirement is accepted when its month has room is only tested.
-- *Leaving.* Withdrawing can't fail for any stored household. It leaves the household with no offer,
-  out of the pool, and out of the membership of that day and every later one. That the routes save it,
-  even when the disk is full, is only tested. Running short of memory has only been tried by hand.
-- *The past.* The service's date never goes back, and no change alters who was a member on an earlier
-  day, or a member's profile on that day. That the date follows the clock, and that
-  `GET /membership` reports what's stored, are only tested.
-- *Answering for oneself.* Only a household itself registers, sets its profile, accepts, declines,
-  pauses, resumes, takes back a withdrawal or volunteers. That signing in finds the right account and
-  role is only tested.
-- *Recorded withdrawals.* Anyone else who withdraws a household is a manager or an admin, and adds one
-  record, with that day's date and their own name. The household is otherwise just as its own withdrawal
-  would have left it. No record is added in any other way, or is ever changed or removed. That the reason
-  is the one that was sent, and what the routes show of a record, are only tested.
-- *Undos.* Once a withdrawal has ended a stay, the stay can only change back to exactly what it was, and
-  only on that day. An undo leaves the household no longer withdrawn, and changes nothing else about it.
-  That the route accepts one whenever the turnover limit allows, and saves nothing when it refuses, are
-  only tested.
-- *Rotations.* Each retirement that a rotation reports moves a member that had none planned to the same day
-  of an earlier month, or to the last day of a shorter one, and gives it the minimum stay and the notice.
-  Only when and why those stays end is changed. No month is filled past `max_departures`, or emptied below
-  it. Unless the `limit` is reached, a month only stays crowded if none of its members could go to a month
-  that has room. Canceling only gives back the full terms of members that a rotation had moved, and that
-  haven't left. That a rotation is accepted, which member it picks for which month, the reply's `months`
-  and `excess`, and that canceling finds every retirement in order, are only tested.
+The proofs take the store's own code on trust. They go by the service's date, and by the caller's account
+and role. That the date follows the clock, and that signing in finds the right account and role, are only tested.
 
-The proofs that are about all rows at once start from an empty store: the turnover limit, that no
-household is both invited and a member, and that any can withdraw. Nothing tests older data for those
-when the server starts.
+**Proved of every change that's saved,** by any route or by the hourly round
+- *Terms.* A stay begins on the day that it's saved. It keeps the term and the rest that were in force then.
+  No stay is longer than its term, and a household is only a member during a stay.
+- *Rests.* No household returns before its rest is over. One that's on the panel, is resting or has
+  withdrawn gets no offer. No household is both invited and a member.
+- *Turnover.* Neither this month nor a later one has more early retirements than the limit, even when the
+  limit is lowered. A stay only ends before its term by an early retirement or a withdrawal.
+- *The past.* The service's date never goes back. Nothing changes who was a member on an earlier day, or a
+  member's profile on that day. A stay's end is never moved to a day that has passed. A stay that has ended
+  never changes, unless a withdrawal is taken back on the day that it was made.
+- *Answering for oneself.* Only a household itself registers, sets its profile, accepts, declines,
+  pauses, resumes, takes back a withdrawal or volunteers.
+- *Recorded withdrawals.* Anyone else who withdraws a household is a manager or an admin. That's an ordinary
+  withdrawal, plus one record with that day's date and their own name. No record is added in any other way,
+  or is ever changed or removed.
+
+**Proved of each action.** These proofs stop short of the routes. It's only tested that a route runs just
+the right action, with the values that were sent, saves the result and shows it, and saves nothing if it refuses.
+- *Joining.* Accepting an open offer makes a household a member for each day of its term.
+- *Pauses.* Pausing takes a household out of the membership until its first day back. Resuming puts it back
+  at once. That a pause ends by itself is only tested.
+- *Leaving.* No rule can refuse a withdrawal. The household loses any offer, leaves the pool, and isn't a
+  member from that day on.
+- *Undos.* An undo puts the stay back exactly as it was before the withdrawal. The household is no longer
+  withdrawn, and nothing else about it changes.
+- *Invitations.* A group's shortage is its target, less its open offers and its members at the end of the
+  lookahead. Each household that a round picks fills as many shortages as any eligible one that's left, and
+  a tie goes to the first in line. A round only stops at its limit, or when nobody would help. Those that it
+  picks get offers, and no other household is changed. Only a round can make an offer. A household's groups,
+  its place in line, and that it becomes eligible when it should, are only tested.
+- *Rotations.* A rotation only moves members that have no retirement planned, each to the same day of an
+  earlier month, or to the last day of a shorter one. Each gets the minimum stay and the notice. It changes
+  only when and why the stays that it reports will end. It fills no month past `max_departures`, and empties
+  none below that. Unless it reaches its `limit`, it only leaves a month crowded if none of that month's
+  members could go to one that has room. Which member goes to which month, and the reply's `months` and
+  `excess`, are only tested.
+- *Canceling rotations.* This only gives back the full terms of members that a rotation had moved, and that
+  haven't left. That it finds them all, in order, is only tested.
+
+Three proofs start from an empty store: the turnover limit, that no household is both invited and a
+member, and that any household can withdraw. Nothing checks older data for those when the server starts.
 
 **Also checked on every change,** which isn't saved if it breaks one: the rules in src/state.stet, on
 the date, the past, new stays, new offers, answering for oneself, withdrawals' records, a rotation's minimum
@@ -187,6 +184,9 @@ stay and notice, and the turnover limit.
 
 **Only tested**
 - The reports, the choice of surplus members, that the hourly round runs, and what survives a crash.
+- That pausing, resuming, planning a retirement, a rotation and an undo are accepted when they should be.
+- That a withdrawal is saved on a full disk, while the reserve lasts. Running short of memory has only been
+  tried by hand.
 - That, apart from signing up, in and out, no route lets a household store a second row, or save more
   than one withdrawal on a full disk.
 - The limit on sign-ins, and that others can leave on a full disk after one account has tried 1,500.
