@@ -51,3 +51,51 @@ Each was seen, and could hurt someone. README.md or NOTES.md already allows all 
     README.md only says that it "counts each month's departures".
 11. **On a full disk, a day doesn't become final by itself.** Yesterday's `is_final` was still false at
     09:00, where NOTES.md says "from just after its midnight". That errs on the safe side.
+
+## 2027-01-08, at 9e09763 (the same code, where the first review didn't look)
+**No bug found.**
+
+### What was tried
+All of it ran on the built server, except where it says "simulated".
+- *Older releases:* five were built, from e3f9f6e to 93a9c7d, and wrote random data. It was upgraded from
+  each, and through all five in turn. Sessions, households and reports were kept, and the old stays could be
+  withdrawn from and taken back. Going back worked until a member withdrew, and was then refused with nothing lost.
+- *Accounts:* promotions and demotions, a role sent with a sign-up, changed `ADMIN_` settings, sign-ins that
+  share an idempotency key, a password guesser, and 20 sign-ups at once for the last 5 of 200,000 accounts.
+- *Memory:* 200,000 households under limits from 1 GB down to 56 MB. Down to 112 MB, it was also asked for up
+  to 400 large reports at once. Some were refused, but it never crashed, and withdrawals took about 2 s at most.
+- *Old panels:* 200,000 households, with up to 130 stays or 312 pauses each (written straight to the store).
+  The hourly round, rotations and reports worked, and so did repeating a round of 5,000 under its key.
+- *Paging:* yesterday's 99,860 members were read 77 times during about 5,900 accepted writes, and never differed.
+- *Failed writes:* withdrawals got 507 and changed nothing, even after a kill. Writes then worked with no restart.
+- *Simulated:* the hourly round came back after a wrong clock was put right, and after a full disk. The reserve
+  survived restarts and another program's taking all free space. One account's sign-ins used it up in 52 days.
+
+### For the owner to decide
+These are numbered on from the first review's. Each was seen, and could hurt someone.
+
+12. **An admin can never be shut out.** Root makes Eve an admin. Demoting her gets 403 `outranked`, whether
+    root, a new `ADMIN_NAME` or Eve herself asks. A restart with a new `ADMIN_PASSWORD` leaves the old password
+    working, and the new one gets 401. So an admin who leaves the firm, or whose password leaks, keeps full
+    control for good. NOTES.md rules out removals and resets, but doesn't say that the role is permanent.
+13. **A demoted manager can keep a way in.** Mia makes a second account a manager, and is then demoted. That
+    account is still a manager, and no route lists the staff.
+14. **A household can jump the line with a false profile.** Bo claims three scarce groups, and is invited
+    ahead of Ann, who fills two. He changes to groups that have no target, and accepts. With the default
+    turnover limit, retiring him gets 409.
+15. **A mistyped target can't be put right once a round has run.** A target of 20 was corrected to 2, and all
+    20 households could still accept. No route takes back an offer, short of recording a false withdrawal.
+    Also, `PUT /targets` with only `sizes` drops every region, and new households then get `bad_region`.
+16. **A manager's wrong id still costs an invited household its place.** As the ticket asks, its undo gets
+    `nothing_to_undo`. Once it volunteers, it's `resting`, and isn't shown until when.
+17. **A household with no session can be kept from signing in,** and so from leaving or undoing by itself.
+    - While someone guessed at its password from the same address, its right password got 429 on all 8 tries.
+      From another address, it worked.
+    - Bo signs in and out 20 times, and a manager then withdraws him. He gets 429 until midnight, which is
+      just when his undo runs out.
+18. **Short of memory, nobody can leave, and `/healthz` still says `ok`.** With 55 MB in use, sign-ins got 503
+    under `STET_MEMORY=80M`, and withdrawals got 507 under `72M`. The log warns at the start, but README.md
+    doesn't say how much memory to give it. With 256 MB, everything that was tried worked for 200,000 households
+    with three stays each. With 130 stays each, the server took 2.3 GB.
+19. **A manager's round can run out of CPU time on a very old panel.** With 200,000 households of 130 stays
+    each, `POST /invitations` with `{}` got 422 `over_cpu`. A round of 1,000 worked, and so did the hourly one.
