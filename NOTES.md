@@ -1,10 +1,7 @@
 # Notes
 
 ## Open questions
-- What should an undo do if the stay had a retirement planned, and that month no longer has room for it?
-  The withdrawal gave its place back, so a manager may have filled it, or lowered the limit. Restoring the
-  retirement would break rule 4, and dropping it would break rule 13. So for now the undo gets 409
-  `over_turnover_limit`, and works again if a manager makes room that day.
+None.
 
 ## Rules that must always hold
 1. No household stays past its maximum term.
@@ -55,6 +52,8 @@
 - Recording a withdrawal ignores `idempotency-key` too. So a repeat that arrives after the household
   has volunteered again, or taken the withdrawal back, withdraws it again, with a second record.
 - An undo goes by the service's date. On a full disk it gets 507, since the reserve is kept for leaving.
+- An undo gets 409 `over_turnover_limit` if its retirement's month has no room. It works again if a manager
+  makes room that day.
 - An undo brings back a rotation's retirement, even if that's now nearer than the notice, or
   `DELETE /rotation` ran while the household was withdrawn. Another `DELETE /rotation` cancels it.
 - Only a household that's on the panel can pause. The head of a household has to be 18 to 130.
