@@ -132,6 +132,28 @@ test "staff give out roles up to their own, and can take them back" with scenari
   })
 }
 
+test "an admin shuts out another, even in a session that it already has" with scenarios {
+  with_server(() => {
+    (root, eve) = (log_in("root"), hire("eve", "admin"))
+    expect eve.get("/households").status() == 200
+    expect set_role(root, "eve", "household") == 204
+    expect eve.get("/households").status() == 403
+  })
+}
+
+test "a new ADMIN_NAME replaces an admin, and the old settings don't bring it back" with scenarios {
+  with_server(() => {
+    kill()
+    start(["ADMIN_NAME=root2", "ADMIN_PASSWORD=root2 password"])
+    expect set_role(log_in("root2"), "root", "household") == 204
+
+    power_loss()
+    start(["ADMIN_NAME=root", "ADMIN_PASSWORD=root password"])
+    expect log_in("root").get("/households").status() == 403
+    expect log_in("root2").get("/households").status() == 200
+  })
+}
+
 test "signing in replies as signing up does, with another token" with scenarios {
   with_server(() => {
     first = anonymous().post("/signup", "name=ann&password=ann+password", :form)
