@@ -154,6 +154,56 @@ test "a new ADMIN_NAME replaces an admin, and the old settings don't bring it ba
   })
 }
 
+// Whether `caller` may give `role` to another account, which is now a `holder`.
+table may_appoint(caller: Role, holder: Role, role: Role) -> Bool {
+  :admin   | _                      | _      => true
+  :manager | _                      | :admin => false
+  :manager | :household or :analyst | _      => true
+  _        | _                      | _      => false
+}
+
+fn rank_of(name: Str) -> Int { try_log_in(name).int_at("role") }
+
+test "each role can change just the roles that it should, and never its own" with scenarios {
+  (caller, holder, role) = (each(Role.all), each(Role.all), each(Role.all))
+  with_server(() => {
+    (kim, _) = (hire("kim", caller.name), hire("lee", holder.name))
+    expect (set_role(kim, "lee", role.name), rank_of("lee"))
+      == if may_appoint(caller, holder, role) { (204, role.rank) } else { (403, holder.rank) }
+
+    for own_name in ["kim", "KIM"] { expect set_role(kim, own_name, role.name) == 403 }
+    expect rank_of("kim") == caller.rank
+  })
+}
+
+test "of two admins who demote each other at the same time, just one is left" with scenarios {
+  role = each("household", "manager")
+  with_server(() => {
+    (admins, names) = ([log_in("root"), hire("eve", "admin")], ["root", "eve"])
+    statuses =
+      simulate(only: [], () => tasks.map_index(2, i => set_role(admins[i], names[1 - i], role)))
+    expect statuses.sorted() == [204, 403]
+    for i, name in names {
+      expect (rank_of(name) == Role.admin.rank) == (statuses[i] == 204)
+    }
+  })
+}
+
+test "an admin can be shut out on a full disk, on any day" with scenarios {
+  days = each(0, 1)
+  with_server(() => {
+    (root, eve, bo) = (log_in("root"), hire("eve", "admin"), register("bo", "north"))
+    main_host().edit_disk(disk => disk.free_bytes = 0)
+    withdraw(bo)  // The store now knows that the disk is full.
+    move_clock(day * days)
+    expect set_role(root, "eve", "household") == 204
+
+    power_loss()
+    start([])
+    expect eve.get("/households").status() == 403
+  })
+}
+
 test "signing in replies as signing up does, with another token" with scenarios {
   with_server(() => {
     first = anonymous().post("/signup", "name=ann&password=ann+password", :form)
