@@ -24,6 +24,7 @@ None.
 13. An undo that's accepted leaves the stay exactly as it was just before the withdrawal, and one that's
     refused changes nothing.
 14. Only the household itself takes back a withdrawal, and only on the day that it was made.
+15. An admin can shut out any other member of staff, and the last admin can never be demoted.
 
 ## Other rules
 - A household is an account, and anyone may sign up. Checking identities is the firm's job. No account

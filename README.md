@@ -24,6 +24,13 @@ In another shell:
     curl $api/membership/$(date -u +%F) -H "$root"
     curl "$api/forecast?months=3" -H "$root"
 
+**To replace an admin whose password is lost or has leaked,** have another admin make it a `household`
+with `PUT /roles`. That applies from its next request, even in a session that it already has, and no restart
+undoes it. A new `ADMIN_PASSWORD` alone does nothing, so if there's no other admin:
+1. Restart the server with a new password, and an `ADMIN_NAME` that no account has. That adds an admin.
+2. Sign in as that one, and demote the old one. Until then the old one can demote the new one, so after a
+   leak, let nobody else reach the server meanwhile.
+
 **Whoever runs it should watch for these:**
 - *Second accounts.* Anyone may sign up, and the service checks no identities. A household that opens a
   second account looks like a new one, so it can skip its rest, or be on the panel twice. No account can
@@ -74,7 +81,7 @@ sessions that it has go on working. Wrong passwords don't count.
 | | `GET /rotation?max_departures=N` | Previews that, with the same optional `limit`, and saves nothing |
 | | `DELETE /rotation` | Cancels up to 5,000 retirements that rotations planned and that are still to come, soonest first |
 | | `POST /households/ID/withdrawal` | Withdraws a household, with `{"reason":"asked"}` if it asked to leave, or `"gone"` if it no longer exists |
-| | `PUT /roles` | Gives the account `name` a `role`. Only an `admin` can demote a manager |
+| | `PUT /roles` | Gives the account `name` a `role`. Only an `admin` can make an admin, or demote a manager or an admin. Nobody can change their own role |
 
 A withdrawal that a manager records does what the household's own would do that day, so the turnover
 limit doesn't apply. It stays in the household's `recorded_withdrawals` for good, oldest first, with `on`

@@ -8,6 +8,8 @@ limits src/main.stet
   may edit ($DATA or data) including $MORE_DATA
   // So every offer comes from a round, whose choices are proved. test/run.stet writes sample data.
   only src/panel, test/run may use src/household.Household.invite
+  // This skips the library's check of who may change an account.
+  only src/accounts may use members.allowed_by_app
   nobody may use saved_state.Tx.skip_proof
   // These copy every row that they reach, and a full panel doesn't fit in a request's memory.
   nobody may use store.Iter.values, store.Iter.to_list

@@ -70,11 +70,18 @@ fn log_out(caller: SignedIn<Text>, request: Request) -> Response {
 
 data Appointment is Json { name: Text, role: Role }
 
-// A caller can give roles up to their own, and only to someone whose role is lower.
+// A manager can give roles up to their own, to someone whose role is lower. An admin can give any
+// role to anyone else, so the caller is always left as an admin.
 fn set_role(caller: Manager, request: Request, appointment: Appointment) -> Response {
   database.write(request, caller, (_, tx) => {
     member = error.found(tx.members.any_by_name(appointment.name))
-    members.set_role(edit tx, member.id, appointment.role.rank, members.as_staff(caller), database)
+    permission = if tx.role == Role.admin.rank and member.id != tx.user_id {
+      members.allowed_by_app()
+    } else {
+      members.as_staff(caller)
+    }
+
+    members.set_role(edit tx, member.id, appointment.role.rank, permission, database)
     http.empty(204)
   })
 }
