@@ -204,6 +204,38 @@ test "an admin can be shut out on a full disk, on any day" with scenarios {
   })
 }
 
+// Each member of staff, as a name and a role, in alphabetical order. It's read in pages of `limit`.
+fn staff_of(manager: TestClient, limit: Int = 1) -> List<Text> {
+  var staff = List<Text>(), cursor = ""
+  loop {
+    reply = manager.get("/roles?limit={limit}&cursor={cursor}")
+    expect reply.status() == 200 and 1 <= reply.int_at("staff.size") <= limit
+    page = json.parse(reply.body)
+    for entry in page.at("staff").items() {
+      staff.push("{entry.at("name").text()} {entry.at("role").text()}")
+    }
+
+    cursor = page.at("next").opt_text() else return staff.sorted()
+  }
+}
+
+test "the list of staff shows whom a demoted manager appointed" with scenarios {
+  with_server(() => {
+    root = log_in("root")
+    expect root.get("/roles").body == `{"staff":[{"name":"root","role":"admin"}],"next":null}`
+
+    (mia, ada) = (hire("mia", "manager"), hire("ada", "analyst"))
+    (ann, mia2) = (register("ann", "north"), sign_up("mia2"))
+    expect set_role(mia, "mia2", "manager") == 204 and set_role(root, "mia", "household") == 204
+    for client in [root, mia2] {
+      expect staff_of(client) == ["ada analyst", "mia2 manager", "root admin"]
+    }
+
+    expect [ada, mia, ann, anonymous()].map(it => it.get("/roles").status()) == [403, 403, 403, 401]
+    expect [0, 10_000, 10_001].map(it => root.get("/roles?limit={it}").status()) == [400, 200, 400]
+  })
+}
+
 test "signing in replies as signing up does, with another token" with scenarios {
   with_server(() => {
     first = anonymous().post("/signup", "name=ann&password=ann+password", :form)
