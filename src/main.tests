@@ -151,6 +151,7 @@ test "a new ADMIN_NAME replaces an admin, and the old settings don't bring it ba
     start(["ADMIN_NAME=root", "ADMIN_PASSWORD=root password"])
     expect log_in("root").get("/households").status() == 403
     expect log_in("root2").get("/households").status() == 200
+    expect staff_of(log_in("root2")) == ["root2 admin"]
   })
 }
 
@@ -233,6 +234,27 @@ test "the list of staff shows whom a demoted manager appointed" with scenarios {
 
     expect [ada, mia, ann, anonymous()].map(it => it.get("/roles").status()) == [403, 403, 403, 401]
     expect [0, 10_000, 10_001].map(it => root.get("/roles?limit={it}").status()) == [400, 200, 400]
+  })
+}
+
+type SmallPage = Int where 1 <= it <= 6
+
+test "each member of staff is listed once, whatever the roles have been and the page's size" (
+  rounds: [[Role; 4]; 2],
+  limit: SmallPage,
+) with scenarios {
+  with_server(() => {
+    (root, names) = (log_in("root"), ["di", "ann", "cy", "bo"])
+    for name in names { _ = sign_up(name) }
+    for roles in rounds {
+      var staff: List<Text> = ["root admin"]
+      for i, role in roles {
+        expect set_role(root, names[i], role.name) == 204
+        if role is not :household { staff.push("{names[i]} {role.name}") }
+      }
+
+      expect staff_of(root, limit) == staff.sorted()
+    }
   })
 }
 
@@ -995,6 +1017,13 @@ test "older data opens with no records, and a new one outlasts a restart" with s
     start([])
     expect mia.get("/households").json_at("households.0.household.recorded_withdrawals")
       == `[{"on":"2027-03-01","reason":"asked","by":"mia"}]`
+  })
+}
+
+test "staff whom an older release appointed are listed" with scenarios {
+  environment: List<Str> = ["DATA=old", "ADMIN_NAME=mia", "ADMIN_PASSWORD=mia password"]
+  scenarios.run(main, settings: environment, files: [("old/state.1", old_data)], () => {
+    expect staff_of(log_in("mia")) == ["mia admin", "root admin"]
   })
 }
 
