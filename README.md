@@ -31,6 +31,8 @@ undoes it. A new `ADMIN_PASSWORD` alone does nothing, so if there's no other adm
 2. Sign in as that one, and demote the old one. Until then the old one can demote the new one, so after a
    leak, let nobody else reach the server meanwhile.
 
+After demoting an admin or a manager, look in `GET /roles` for accounts that it appointed. They keep their roles.
+
 **Whoever runs it should watch for these:**
 - *Second accounts.* Anyone may sign up, and the service checks no identities. A household that opens a
   second account looks like a new one, so it can skip its rest, or be on the panel twice. No account can
@@ -81,6 +83,7 @@ sessions that it has go on working. Wrong passwords don't count.
 | | `GET /rotation?max_departures=N` | Previews that, with the same optional `limit`, and saves nothing |
 | | `DELETE /rotation` | Cancels up to 5,000 retirements that rotations planned and that are still to come, soonest first |
 | | `POST /households/ID/withdrawal` | Withdraws a household, with `{"reason":"asked"}` if it asked to leave, or `"gone"` if it no longer exists |
+| | `GET /roles` | Lists each analyst, manager and admin, with its `name` and `role` |
 | | `PUT /roles` | Gives the account `name` a `role`. Only an `admin` can make an admin, or demote a manager or an admin. Nobody can change their own role |
 
 A withdrawal that a manager records does what the household's own would do that day, so the turnover

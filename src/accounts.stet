@@ -1,4 +1,4 @@
-// Signing up, logging in and giving out roles.
+// Signing up, logging in, and giving out and listing roles.
 import error
 import json { Json }
 import server/http { Anyone, NoLimit, Request, Response, SignedIn }
@@ -8,6 +8,7 @@ import server/verbs { Verbs }
 import ./access { Manager, Role }
 import ./calendar
 import ./state { database, SignIns, State }
+import ./views { Page }
 
 // A round reads every household while other writers wait, so their number has a limit.
 pub const max_accounts = 200_000
@@ -17,6 +18,7 @@ const max_daily_sign_ins = 20
 
 pub fn add_routes(edit router: http.Router<Text>) {
   router.write("POST /logout", log_out)
+  router.read("GET /roles", list_staff)
   router.write("PUT /roles", set_role)
 
   // These hash a password, so they get a longer time limit.
@@ -84,4 +86,29 @@ fn set_role(caller: Manager, request: Request, appointment: Appointment) -> Resp
     members.set_role(edit tx, member.id, appointment.role.rank, permission, database)
     http.empty(204)
   })
+}
+
+data Staff { staff: List<Appointment>, next: Text? }
+Staff is Json { writes_null = true }
+
+fn list_staff(_: Manager, request: Request, wanted: Page) -> Staff {
+  accounts = database.members()
+  request.compute(() => page_of_staff(accounts, wanted))
+}
+
+// The library's list has no filter, and only gives a cursor for a page's end. So this reads one
+// account at a time.
+fn page_of_staff(accounts: members.Members, wanted: Page) -> Staff {
+  var staff = List<Appointment>(), next: Text? = wanted.cursor
+  while next is some(cursor) {
+    page = accounts.list(cursor, 1)
+    if page.items is [account] and account.role > Role.household.rank {
+      if staff.size == wanted.limit { break }
+      staff.push(Appointment { name: account.name, role: Role.of_rank(account.role) })
+    }
+
+    next = page.next
+  }
+
+  Staff { staff, next }
 }

@@ -12,7 +12,7 @@ import ./panel
 import ./profile { AgeBand, SizeBand, Traits }
 import ./state { database }
 import ./stay { Ending }
-import ./views { PageSize }
+import ./views { Page }
 
 pub fn add_routes(edit router: http.Router<Text>) {
   router.read("GET /membership/:date", membership)
@@ -21,7 +21,6 @@ pub fn add_routes(edit router: http.Router<Text>) {
   router.read("GET /departures", departures)
 }
 
-data Page is http.Query { cursor: Text = "", limit: PageSize = 1_000 }
 data Member { household: Text, region: Text, size: SizeBand, age: AgeBand }
 
 fn member_on(day: Day, id: Str, household: Household) -> Member {

@@ -175,10 +175,23 @@ fn undo_before_retirement(api: web.Client) {
   _ = call(home, "POST", "/household/withdraw")  // This gives the month's place back.
 }
 
+// Root's account is the newest, so each page has to pass over half of the households.
+fn list_staff(api: web.Client) {
+  for n in [1, max_accounts / 2] {
+    appointment = json.object().put("name", "home{n}").put("role", "analyst").finish()
+    _ = api.request("/roles", web.Request { method: "PUT", body: :json(appointment) })
+  }
+
+  for limit in [1, 10_000] {
+    expect_count("staff", count_all(api, "staff", at => "/roles?limit={limit}&cursor={at}"), 3)
+  }
+}
+
 fn main() {
   add_households(730, usual_stays)
   var server = start()
   api = log_in()
+  list_staff(api)
 
   // Each region has 100 members, and 100 households that are waiting.
   set_region_targets(api, 110)
