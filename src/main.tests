@@ -1417,6 +1417,31 @@ test "a household takes back a recorded withdrawal, and the record stays" with s
   })
 }
 
+fn with_key(client: TestClient, key: Str) -> TestClient {
+  client.with_header("idempotency-key", key)
+}
+
+fn status_and_records(client: TestClient) -> (Text, Int) {
+  (status_of(client), client.get("/household").int_at("recorded_withdrawals.size"))
+}
+
+test "a manager's retry doesn't cancel an undo, and a new request does" with scenarios {
+  with_ann_and_bo((root, ann, _) => {
+    first = record_withdrawal(with_key(root, "k1"), ann, "gone")
+    expect first.status() == 200 and undo(ann).status() == 200
+    for _ in 0..2 {
+      repeat = record_withdrawal(with_key(root, "k1"), ann, "gone")
+      expect status_and_records(ann) == ("member", 1)
+      expect repeat.status() == 200 and repeat.body == first.body
+      kill()
+      start([])
+    }
+
+    expect record_withdrawal(with_key(root, "k2"), ann, "gone").status() == 200
+    expect status_and_records(ann) == ("withdrawn", 2)
+  })
+}
+
 test "an undo brings back a planned retirement" with scenarios {
   with_ann_and_bo((root, ann, _) => {
     set_policy(root, `{"monthly_turnover_limit":2}`)
