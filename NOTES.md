@@ -25,6 +25,7 @@ None.
     refused changes nothing.
 14. Only the household itself takes back a withdrawal, and only on the day that it was made.
 15. An admin can shut out any other member of staff, and the last admin can never be demoted.
+16. A recorded withdrawal that's repeated under its key takes effect only once.
 
 ## Other rules
 - A household is an account, and anyone may sign up. Checking identities is the firm's job. No account
@@ -50,8 +51,8 @@ None.
   counts as letting it lapse.
 - A household's routes ignore `idempotency-key`. Repeating an accept, decline, resume, volunteer or undo
   gets 409, and `GET /household` shows whether the first one was saved.
-- Recording a withdrawal ignores `idempotency-key` too. So a repeat that arrives after the household
-  has volunteered again, or taken the withdrawal back, withdraws it again, with a second record.
+- A key belongs to one account. A request to record a withdrawal counts as new if it has no key, or if its
+  first try found the household already withdrawn. So those can withdraw a household that has since come back.
 - An undo goes by the service's date. On a full disk it gets 507, since the reserve is kept for leaving.
 - An undo gets 409 `over_turnover_limit` if its retirement's month has no room. It works again if a manager
   makes room that day.

@@ -3,7 +3,6 @@ import error
 import json { Json }
 import time
 import server/http { Request, Response }
-import server/rules
 import server/verbs { Verbs }
 import ./access { Manager, Role }
 import ./household { RecordedWithdrawal, Status, WithdrawalReason }
@@ -82,15 +81,15 @@ fn cancel_retirement(caller: Manager, request: Request, id: Str) -> Response {
 
 data Withdrawal is Json { reason: WithdrawalReason }
 
-// Like a household's own withdrawal, this may use the store's reserve. So a repeat saves nothing,
-// not even an idempotency key.
+// Like a household's own withdrawal, this may use the store's reserve. So if the household has
+// already withdrawn, it saves nothing, not even an idempotency key.
 fn record_withdrawal(
   caller: Manager,
   request: Request,
   id: Str,
   withdrawal: Withdrawal,
 ) -> Response {
-  database.write(request, rules.staff(caller).ignore_idempotency_key(), (state, tx) => {
+  database.write(request, caller, (state, tx) => {
     // The route has checked this already, but the proofs of the store's rules can't see that.
     if tx.role < Role.manager.rank { fail error.forbidden() }
 
