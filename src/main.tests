@@ -1481,6 +1481,36 @@ test "whatever fails, retries that race with an undo leave one record" with scen
   })
 }
 
+test "a retry changes nothing, however late it is, and whatever was recorded since" with scenarios {
+  days = each(1, 400)
+  with_ann_and_bo((root, ann, _) => {
+    for key in ["k1", "k2"] {
+      expect record_withdrawal(with_key(root, key), ann).status() == 200
+      expect undo(ann).status() == 200
+    }
+
+    kill()
+    move_clock(day * days)
+    start([])
+    (root_later, ann_later) = (log_in("root"), log_in("ann"))
+    for key in ["k1", "k2"] {
+      repeat = record_withdrawal(with_key(root_later, key), ann_later)
+      expect status_and_records(ann_later) == ("member", 2)
+      expect repeat.status() == 409 and repeat.text_at("error") == "already_done"
+    }
+  })
+}
+
+test "an empty key, or another manager's, doesn't make a request a retry" with scenarios {
+  with_ann_and_bo((root, ann, _) => {
+    mia = hire("mia", "manager")
+    for (manager, key) in [(root, "k1"), (mia, "k1"), (root, ""), (root, "")] {
+      expect record_withdrawal(with_key(manager, key), ann).status() == 200
+      expect undo(ann).status() == 200
+    }
+  })
+}
+
 // A body that each of the managers' writes can read.
 table sample_body(route: Str) -> Str {
   "PUT /roles"                      => `{"name":"ann","role":"analyst"}`
