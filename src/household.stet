@@ -16,7 +16,12 @@ data FormerProfile { profile: Profile, until: Day }
 pub type WithdrawalReason = asked | gone
 
 // A withdrawal that a manager made for a household. `by` is the name of the manager's account.
-pub data RecordedWithdrawal { on: Day, reason: WithdrawalReason, by: Text }
+pub data RecordedWithdrawal {
+  on: Day,
+  reason: WithdrawalReason,
+  by: Text,
+  key_hash: [u8; 32]? = none,  // Of the request's idempotency key, which may be long.
+}
 
 pub type Household {
   pub readonly number: Int,  // Households are numbered in the order that they registered.
@@ -94,6 +99,12 @@ pub fn Household.is_withdrawn_by(self, name: Str, earlier: Household, today: Day
   var by_itself = copy earlier
   by_itself.withdraw(today)
   without_record == by_itself
+}
+
+// Whether it has a record that the same manager made under the same key.
+pub fn Household.has_recorded(self, record: RecordedWithdrawal) -> Bool {
+  record.key_hash is not none
+    and @recorded_withdrawals.any(it => it.by == record.by and it.key_hash == record.key_hash)
 }
 
 // Whether each stay after the first `known` ones begins today, on the policy's terms.

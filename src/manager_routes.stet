@@ -1,6 +1,7 @@
 // What managers do to the panel.
 import error
 import json { Json }
+import sha256
 import time
 import server/http { Request, Response }
 import server/verbs { Verbs }
@@ -89,6 +90,8 @@ fn record_withdrawal(
   id: Str,
   withdrawal: Withdrawal,
 ) -> Response {
+  key = request.header("idempotency-key") else ""
+  key_hash = if key.is_empty() { none } else { some(sha256.sha256(key)) }
   database.write(request, caller, (state, tx) => {
     // The route has checked this already, but the proofs of the store's rules can't see that.
     if tx.role < Role.manager.rank { fail error.forbidden() }
@@ -100,7 +103,13 @@ fn record_withdrawal(
     } else {
       tx.allow_when_full()
       account = tx.members.get(tx.user_id) else panic("an account is never removed")
-      record = RecordedWithdrawal { on: today, reason: withdrawal.reason, by: account.name }
+      record = RecordedWithdrawal {
+        on: today,
+        reason: withdrawal.reason,
+        by: account.name,
+        key_hash,
+      }
+
       household.record_withdrawal(record)
       state.households.put(id, household)
     }

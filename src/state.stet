@@ -138,6 +138,15 @@ pub State is saved_state.Stored {
     kept_records = tx.keeps_rule("a withdrawal's record is true, and is kept", keeps_records)
     proved require kept_records
 
+    records_once = households.all_changes(before.households, (_, old_row, new_row) => {
+      earlier = old_row else return true
+      added = new_row?.recorded_withdrawals.get(earlier.recorded_withdrawals.size) else return true
+      not earlier.has_recorded(added)
+    })
+
+    kept_records_once = tx.keeps_rule("a key records a household's withdrawal once", records_once)
+    proved require kept_records_once
+
     gives_notice = households.all_changes(before.households, (_, old_row, new_row) => {
       new_row is not some(row) or row.is_rotated_fairly(old_row, today, before.policy)
     })

@@ -255,6 +255,24 @@ test "nobody can remove, change or repeat the record of a withdrawal" {
   expect broken == keeps_records
 }
 
+test "a key records a household's withdrawal once" {
+  first = RecordedWithdrawal { ..by_mia, by: each("mia", "root"), key_hash: [1; 32] }
+  second = RecordedWithdrawal { ..by_mia, key_hash: each(none, some([1; 32]), some([2; 32])) }
+  broken = broken_rule(
+    state => edit_household(edit state, "ann", ann => ann.record_withdrawal(second)),
+    today: 5,
+    prepare: state => edit_household(edit state, "ann", ann => {
+      for record in [first, by_mia] {
+        ann.record_withdrawal(record)
+        ann.undo_withdrawal(5)
+      }
+    }),
+    role: :manager,
+  )
+
+  expect broken == if first == second { "a key records a household's withdrawal once" } else { "" }
+}
+
 const gives_notice = "a rotation gives the minimum stay and the notice"
 
 test "a rotation's retirement needs the minimum stay and the notice, and one by hand doesn't" {
