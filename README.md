@@ -91,6 +91,10 @@ limit doesn't apply. It stays in the household's `recorded_withdrawals` for good
 and `reason`. The managers' routes add `by`, the name of the account that recorded it. If the household
 has already withdrawn, nothing is saved.
 
+Send it with an `idempotency-key` header, so that a retry can't cancel the household's undo. Once a request has
+recorded a withdrawal, a repeat under its key changes nothing. It gets the first reply for 24 hours, as on the
+managers' other routes. After that, it gets 409 `already_done` if the household has come back.
+
 A household can take back a withdrawal that ended its stay, its own or a recorded one, until midnight UTC.
 The same stay goes on, with any pause or planned retirement that it had, even if the household has since
 volunteered or withdrawn again. A new profile, the records and other households' offers all stand. With no

@@ -8,6 +8,7 @@ import server/verbs { Verbs }
 import ./access { Manager, Role }
 import ./household { RecordedWithdrawal, Status, WithdrawalReason }
 import ./panel { RoundSize }
+import ./refusals { Refusal }
 import ./state { database }
 import ./turnover
 import ./views { HouseholdView, PageSize }
@@ -110,6 +111,8 @@ fn record_withdrawal(
         key_hash,
       }
 
+      // The store answers a repeat itself, but only for a day.
+      if household.has_recorded(record) { fail Refusal.already_done.to_error() }
       household.record_withdrawal(record)
       state.households.put(id, household)
     }

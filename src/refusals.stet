@@ -8,6 +8,7 @@ pub type Refusal =
   | not_paused
   | not_withdrawn
   | nothing_to_undo
+  | already_done
   | bad_date
   | no_retirement
   | over_turnover_limit
@@ -20,6 +21,7 @@ pub fn Refusal.to_error(self) -> error.Error {
     :not_paused => error.conflict("the household isn't paused", code: "not_paused")
     :not_withdrawn => error.conflict("the household hasn't withdrawn", code: "not_withdrawn")
     :nothing_to_undo => error.conflict("no withdrawal can be taken back", code: "nothing_to_undo")
+    :already_done => error.conflict("that withdrawal was already recorded", code: "already_done")
     :bad_date => error.bad_request("that date is too early or too late", code: "bad_date")
     :no_retirement => error.conflict("no retirement is still to come", code: "no_retirement")
     :over_turnover_limit => error.conflict(
