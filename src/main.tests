@@ -1718,6 +1718,35 @@ test "an older release's withdrawal can't be taken back, even on its day"
   }
 }
 
+fn take_back_offer(manager: TestClient, client: TestClient) -> Reply {
+  manager.delete("/households/{id_of(client)}/offer")
+}
+
+test "a manager takes back offers, and those households wait in line from that day" with scenarios {
+  with_server(() => {
+    mia = hire("mia", "manager")
+    homes = ["ann", "bo", "cy", "di"].map(name => register(name, "north"))
+    [ann, bo, cy, di] = homes else panic("four have registered")
+    set_targets(mia, `{"regions":{"north":3}}`)
+    expect invite(mia) == [id_of(ann), id_of(bo), id_of(cy)]
+
+    move_clock(day)
+    set_targets(mia, `{"regions":{"north":1}}`)
+    for client in [bo, cy] {
+      expect take_back_offer(mia, client).status() == 204
+      expect status_of(client) == "waiting"
+      expect client.get("/household").json_at("answer_by") == "null"
+      refusal = act(client, "accept")
+      expect refusal.status() == 409 and refusal.text_at("error") == "no_offer"
+    }
+
+    expect mia.get("/balance").int_at("regions.north.offers") == 1
+    expect act(ann, "accept").status() == 200 and invite(mia) == []
+    set_targets(mia, `{"regions":{"north":3}}`)
+    expect invite(mia) == [id_of(di), id_of(bo)]
+  })
+}
+
 // A customer is one member of the panel. On the way, it uses the routes that need a certain state.
 fn set_up_customer(name: Str) -> Customer {
   (owner, spare, root) = (register(name, "north"), log_in(name), log_in("root"))
