@@ -107,6 +107,11 @@ pub fn Household.has_recorded(self, record: RecordedWithdrawal) -> Bool {
     and @recorded_withdrawals.any(it => it.by == record.by and it.key_hash == record.key_hash)
 }
 
+// Whether it's `earlier` without its open offer, and in line again from today.
+pub fn Household.has_offer_taken_back(self, earlier: Household, today: Day) -> Bool {
+  earlier.has_offer(today) and self == Household { ..earlier, answer_by: none, waits_until: today }
+}
+
 // Whether each stay after the first `known` ones begins today, on the policy's terms.
 pub fn Household.joins_on(self, today: Day, policy: Policy, known: Size) -> Bool {
   every at in known..@stays.size {
@@ -220,6 +225,22 @@ pub fn Household.decline(edit self, today: Day, policy: Policy) {
   if not @has_offer(today) { fail Refusal.no_offer }
   @answer_by = none
   @waits_until = today + policy.reinvite_days
+}
+
+// Ends its offer by the firm's choice. It hasn't declined, so it has no wait.
+pub fn Household.take_back_offer(edit self, today: Day) {
+  claim succeeds == (old self).has_offer(today)
+  claim @differs_only_in_offer(old self) and (succeeds or self == old self)
+  claim every day: Day { day < today or not @has_offer(day) }
+
+  // An offer only goes to a household that's in the pool and has rested.
+  claim if succeeds and not @has_withdrawn and @has_rested(today) {
+    @status(today) is :waiting and @available_on() == today
+  }
+
+  if not @has_offer(today) { fail Refusal.no_offer }
+  @answer_by = none
+  @waits_until = today
 }
 
 // Without `until`, it's away until it resumes. A pause doesn't lengthen the term.

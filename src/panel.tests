@@ -23,6 +23,7 @@ type Step =
   | invite_and_accept
   | accept(Who)
   | decline(Who)
+  | take_back_offer(Who)
   | pause(Who, days: Few?)
   | resume(Who)
   | withdraw(Who)
@@ -204,6 +205,7 @@ fn Model.act(edit self, who: Int, step: Step) -> Bool {
       promised_rest: @rest,
     }
     :decline(_) if home.offer > 0 => home = Home { kind: home.kind, cooling: reinvite_days }
+    :take_back_offer(_) if home.offer > 0 => home = Home { kind: home.kind }
     :pause(_, days) if home.term > 0 => home.pause = days else home.term
     :resume(_) if home.pause > 0 => home.pause = 0
     :withdraw(_) | :record_withdrawal(_) => {
@@ -283,6 +285,7 @@ fn act(edit state: State, today: Day, id: Str, step: Step) -> Bool {
     match step {
       :accept(_) => home.accept(today, state.policy)
       :decline(_) => home.decline(today, state.policy)
+      :take_back_offer(_) => home.take_back_offer(today)
       :pause(_, days) => home.pause(today, days.map(n => today + n))
       :resume(_) => home.resume(today)
       :withdraw(_) => home.withdraw(today)
@@ -349,6 +352,7 @@ fn take_step(edit state: State, edit model: Model, step: Step) {
     }
     :accept(who)
         | :decline(who)
+        | :take_back_offer(who)
         | :pause(who, _)
         | :resume(who)
         | :withdraw(who)
@@ -437,6 +441,23 @@ test "an undo agrees with the model, whatever has happened since the withdrawal"
 
   undoing = meanwhile.map(step => (step, false)) + [(Step.undo_withdrawal(who), false)]
   compare(kinds, [3; 6], opening + undoing + steps)
+}
+
+// Generated steps seldom take back an offer that's open, so this one does.
+test "the rounds after an offer is taken back agree with the model" (
+  kinds: [Kind; 5],
+  who: Who,
+  round_size: Few,
+  ends_day: [Bool; 2],
+  steps: List<(Step, Bool)>,
+) {
+  opening: List<(Step, Bool)> = [
+    (:invite(round_size), ends_day[0]),
+    (:take_back_offer(who), ends_day[1]),
+    (:invite(4), false),
+  ]
+
+  compare(kinds, [3; 6], opening + steps)
 }
 
 // Each of these 200 members has edited its profile every day, and is due to be retired. Together,

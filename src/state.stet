@@ -74,6 +74,15 @@ fn is_recorded_withdrawal(old_row: Household?, new_row: Household?, tx: Tx, toda
     and row.is_withdrawn_by(account.name, earlier, today)
 }
 
+// Whether the caller is a manager or an admin, and all that they've done to this row is to take
+// back its offer.
+fn is_taking_back_offer(old_row: Household?, new_row: Household?, tx: Tx, today: Day) -> Bool {
+  old_row is some(earlier)
+    and new_row is some(row)
+    and tx.role >= Role.manager.rank
+    and row.has_offer_taken_back(earlier, today)
+}
+
 pub State is saved_state.Stored {
   keeps_members = true
   keeps_jobs = true
@@ -125,10 +134,21 @@ pub State is saved_state.Stored {
           and new_row is some(row)
           and row.has_choices_of(earlier, today))
         or is_recorded_withdrawal(old_row, new_row, tx, today)
+        or is_taking_back_offer(old_row, new_row, tx, today)
     })
 
     kept_speaks_for_itself = tx.keeps_rule("only a household answers for itself", speaks_for_itself)
     proved require kept_speaks_for_itself
+
+    // An offer that ends in any other way leaves a stay, a wait or a withdrawal.
+    offers_stand = households.all_changes(before.households, (_, old_row, new_row) => {
+      old_row?.has_offer(today) != true
+        or new_row?.is_eligible(today) != true
+        or is_taking_back_offer(old_row, new_row, tx, today)
+    })
+
+    kept_offers_stand = tx.keeps_rule("only a manager takes back an offer", offers_stand)
+    proved require kept_offers_stand
 
     keeps_records = households.all_changes(before.households, (_, old_row, new_row) => {
       (new_row?.recorded_withdrawals else []) == (old_row?.recorded_withdrawals else [])

@@ -273,6 +273,51 @@ test "a key records a household's withdrawal once" {
   expect broken == if first == second { "a key records a household's withdrawal once" } else { "" }
 }
 
+// Ann has rested by then.
+fn invite_ann(edit state: State) {
+  edit_household(edit state, "ann", ann => ann.invite(2_000, Policy {}))
+}
+
+test "only a manager or an admin can take back an offer" {
+  role = each(Role.all)
+  broken = broken_rule(
+    state => edit_household(edit state, "ann", ann => ann.take_back_offer(2_001)),
+    today: 2_001,
+    prepare: invite_ann,
+    role: role,
+  )
+
+  expect broken == match role {
+    :household => "only a manager takes back an offer"
+    :analyst => "only a household answers for itself"
+    :manager | :admin => ""
+  }
+}
+
+test "an offer is only taken back while it's open, from today, and with no other change" {
+  slip = each("lapsed", "sooner", "later", "move", "withdraw")
+  broken = broken_rule(
+    state => edit_household(edit state, "ann", ann => {
+      // A lapsed offer is refused, but ending a fresh one leaves the same row.
+      if slip == "lapsed" { ann.invite(3_000, Policy {}) }
+      ann.take_back_offer(match slip {
+        "lapsed" => 3_000
+        "sooner" => 2_000
+        "later" => 2_002
+        else => 2_001
+      })
+
+      if slip == "move" { ann.set_profile(2_001, single) }
+      if slip == "withdraw" { ann.withdraw(2_001) }
+    }),
+    today: if slip == "lapsed" { 3_000 } else { 2_001 },
+    prepare: invite_ann,
+    role: :manager,
+  )
+
+  expect broken == "only a household answers for itself"
+}
+
 const gives_notice = "a rotation gives the minimum stay and the notice"
 
 test "a rotation's retirement needs the minimum stay and the notice, and one by hand doesn't" {
