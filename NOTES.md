@@ -26,6 +26,7 @@ None.
 14. Only the household itself takes back a withdrawal, and only on the day that it was made.
 15. An admin can shut out any other member of staff, and the last admin can never be demoted.
 16. A recorded withdrawal that's repeated under its key takes effect only once.
+17. Only a manager or an admin takes back an offer, and that changes no stay, rest or profile.
 
 ## Other rules
 - A household is an account, and anyone may sign up. Checking identities is the firm's job. No account
@@ -49,6 +50,7 @@ None.
   a household sees its offer when it signs in.
 - The wait after a declined or lapsed offer shows as `resting`. Withdrawing from an open offer
   counts as letting it lapse.
+- A manager whose account is also a household can take back its own offer.
 - A household's routes ignore `idempotency-key`. Repeating an accept, decline, resume, volunteer or undo
   gets 409, and `GET /household` shows whether the first one was saved.
 - A key belongs to one account. A request to record a withdrawal counts as new if it has no key, or if its

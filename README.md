@@ -78,6 +78,7 @@ sessions that it has go on working. Wrong passwords don't count.
 | | `GET /households?status=invited` | Lists households, with their accounts' names |
 | | `POST /invitations` | Runs a round of invitations now, with `{}` or `{"limit":N}` |
 | | `POST /retirements` | The same, for a round that retires members whom none of their groups needs |
+| | `DELETE /households/ID/offer` | Takes back an open offer, or gets 409 `no_offer` |
 | | `PUT`, `DELETE /households/ID/retirement` | Plans an early retirement with `{"leaves_on":DATE}`, or cancels it |
 | | `POST /rotation` | Spreads out the departures, with `{"max_departures":N}` and an optional `limit` |
 | | `GET /rotation?max_departures=N` | Previews that, with the same optional `limit`, and saves nothing |
@@ -85,6 +86,9 @@ sessions that it has go on working. Wrong passwords don't count.
 | | `POST /households/ID/withdrawal` | Withdraws a household, with `{"reason":"asked"}` if it asked to leave, or `"gone"` if it no longer exists |
 | | `GET /roles` | Lists each analyst, manager and admin, with its `name` and `role` |
 | | `PUT /roles` | Gives the account `name` a `role`. Only an `admin` can make an admin, or demote a manager or an admin. Nobody can change their own role |
+
+A household whose offer is taken back hasn't declined, so it has no wait. It's `waiting` at once, and counts
+as eligible from that day. The next round may invite it again, so correct a mistaken target first.
 
 A withdrawal that a manager records does what the household's own would do that day, so the turnover
 limit doesn't apply. It stays in the household's `recorded_withdrawals` for good, oldest first, with `on`

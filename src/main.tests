@@ -1747,6 +1747,49 @@ test "a manager takes back offers, and those households wait in line from that d
   })
 }
 
+test "only an open offer can be taken back, up to its last day" with scenarios {
+  (status, days) = (each(Status.all), each(0, 2, 3))
+  with_server(() => {
+    root = log_in("root")
+    set_policy(root, `{"offer_days":2}`)
+    ann = household_that_is(status, root)
+    move_clock(day * days)
+
+    before = ann.get("/household").body
+    reply = take_back_offer(root, ann)
+    if status is :invited and days <= 2 {
+      expect reply.status() == 204 and status_of(ann) == "waiting"
+    } else {
+      expect reply.status() == 409 and reply.text_at("error") == "no_offer"
+      expect ann.get("/household").body == before
+    }
+  })
+}
+
+test "taking back an offer takes a manager and a household" with scenarios {
+  with_server(() => {
+    (root, ada) = (log_in("root"), hire("ada", "analyst"))
+    ann = household_that_is(:invited, root)
+    expect [ada, ann, anonymous()].map(it => take_back_offer(it, ann).status()) == [403, 403, 401]
+    expect root.delete("/households/nobody/offer").status() == 404
+    expect status_of(ann) == "invited"
+  })
+}
+
+test "whatever fails, an offer isn't both accepted and taken back" with scenarios {
+  with_server(() => {
+    root = log_in("root")
+    ann = household_that_is(:invited, root)
+    path = "/households/{id_of(ann)}/offer"
+    replies = simulate(() => tasks.map_index(2, i => {
+      if i == 0 { act(ann, "accept") } else { root.delete(path) }
+    }))
+
+    if replies[0].end is :status(200) { expect status_of(ann) == "member" }
+    if replies[1].end is :status(204) { expect status_of(ann) == "waiting" }
+  })
+}
+
 // A customer is one member of the panel. On the way, it uses the routes that need a certain state.
 fn set_up_customer(name: Str) -> Customer {
   (owner, spare, root) = (register(name, "north"), log_in(name), log_in("root"))
@@ -1758,6 +1801,7 @@ fn set_up_customer(name: Str) -> Customer {
   )
   expect act(owner, "withdraw").status() == 200 and act(owner, "volunteer").status() == 200
   expect record_withdrawal(root, owner).status() == 200 and act(owner, "volunteer").status() == 200
+  expect invite(root).has(id_of(owner)) and take_back_offer(root, owner).status() == 204
   expect invite(root).has(id_of(owner)) and act(owner, "decline").status() == 200
   move_clock(day)
   expect invite(root).has(id_of(owner)) and act(owner, "accept").status() == 200

@@ -4,6 +4,7 @@ import json { Json }
 import sha256
 import time
 import server/http { Request, Response }
+import server/saved_state { Tx }
 import server/verbs { Verbs }
 import ./access { Manager, Role }
 import ./household { RecordedWithdrawal, Status, WithdrawalReason }
@@ -16,6 +17,7 @@ import ./views { HouseholdView, PageSize }
 pub fn add_routes(edit router: http.Router<Text>) {
   router.read("GET /households", list_households)
   router.write("POST /invitations", invite)
+  router.write("DELETE /households/:id/offer", take_back_offer)
   router.write("POST /retirements", retire_surplus)
   router.write("PUT /households/:id/retirement", plan_retirement)
   router.write("DELETE /households/:id/retirement", cancel_retirement)
@@ -58,6 +60,16 @@ fn invite(caller: Manager, request: Request, round: Round) -> Response {
   })
 }
 
+fn take_back_offer(caller: Manager, request: Request, id: Str) -> Response {
+  database.write(request, caller, (state, tx) => {
+    check_is_manager(tx)
+    var household = error.found(state.households.get(id))
+    household.take_back_offer(state.today(tx.now)) catch refusal { fail refusal.to_error() }
+    state.households.put(id, household)
+    http.empty(204)
+  })
+}
+
 fn retire_surplus(caller: Manager, request: Request, round: Round) -> Response {
   database.write(request, caller, (state, tx) => {
     households = turnover.retire_surplus(edit state, state.today(tx.now), round.limit)
@@ -94,9 +106,7 @@ fn record_withdrawal(
   key = request.header("idempotency-key") else ""
   key_hash = if key.is_empty() { none } else { some(sha256.sha256(key)) }
   database.write(request, caller, (state, tx) => {
-    // The route has checked this already, but the proofs of the store's rules can't see that.
-    if tx.role < Role.manager.rank { fail error.forbidden() }
-
+    check_is_manager(tx)
     today = state.today(tx.now)
     var household = error.found(state.households.get(id))
     if household.status(today) is :withdrawn {
@@ -119,4 +129,9 @@ fn record_withdrawal(
 
     http.json_of(200, views.of_household(id, household, today, :manager))
   })
+}
+
+// The route has checked this already, but the proofs of the store's rules can't see that.
+fn check_is_manager(tx: Tx) {
+  if tx.role < Role.manager.rank { fail error.forbidden() }
 }

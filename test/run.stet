@@ -175,6 +175,14 @@ fn undo_before_retirement(api: web.Client) {
   _ = call(home, "POST", "/household/withdraw")  // This gives the month's place back.
 }
 
+fn take_back_an_offer(api: web.Client) {
+  shortfall = call(api, "GET", "/balance").at("shortfall").int()
+  invited = call(api, "GET", "/households?status=invited&limit=1")
+  id = invited.at("households").item(0).at("household").at("id").text()
+  _ = api.request("/households/{id}/offer", web.Request { method: "DELETE" })
+  expect_count("shortfall", call(api, "GET", "/balance").at("shortfall").int(), shortfall + 1)
+}
+
 // Root's account is the newest, so each page has to pass over half of the households.
 fn list_staff(api: web.Client) {
   for n in [1, max_accounts / 2] {
@@ -212,6 +220,7 @@ fn main() {
   listed = count_all(api, "households", at => "/households?status=invited&limit=10000&cursor={at}")
   expect_count("listed", listed, max_round)
   expect_count("months", call(api, "GET", "/forecast?months=60").at("months").items().count(), 60)
+  take_back_an_offer(api)
 
   set_region_targets(api, 90)
   expect_count(
