@@ -1050,6 +1050,45 @@ test "the forecast has each month's departures, and the shortfall that they leav
   })
 }
 
+fn first_month(analyst: TestClient) -> Text { analyst.get("/forecast").json_at("months.0") }
+
+test "the forecast's first month counts those who have already left, unless they withdrew"
+    with scenarios {
+  with_server(() => {
+    root = log_in("root")
+    set_policy(root, `{"max_stay_days":5,"monthly_turnover_limit":2}`)
+    _ = fill_panel(root, ["ann"])
+    set_policy(root, `{"max_stay_days":730}`)
+    set_targets(root, `{"regions":{"north":5}}`)
+    homes = ["bo", "cy", "di", "ed"].map(name => register(name, "north"))
+    expect invite(root).size == 4 and homes.all(home => act(home, "accept").status() == 200)
+    [bo, cy, di, _] = homes else panic("four more have joined")
+    expect retire(root, bo, "2027-03-10") == 204 and retire(root, cy, "2027-03-20") == 204
+
+    move_clock(day * 9)
+    for client in [di, bo] {
+      withdraw(client)
+      expect first_month(root)
+        == `{"month":"2027-03","terms_ending":1,"early_retirements":2,"members":1,"shortfall":4}`
+      expect root.get("/departures").int_at("departures.size") == 2
+    }
+
+    expect first_month(skip_to("2027-04-01"))
+      == `{"month":"2027-04","terms_ending":0,"early_retirements":0,"members":1,"shortfall":4}`
+  })
+}
+
+test "the forecast counts both of a household's stays that end in one month" with scenarios {
+  with_server(() => {
+    root = log_in("root")
+    set_policy(root, `{"max_stay_days":2,"rest_days":1}`)
+    [ann] = fill_panel(root, ["ann"]) else panic("one has joined")
+    move_clock(day * 3)
+    expect invite(root) == [id_of(ann)] and act(ann, "accept").status() == 200
+    expect root.get("/forecast").int_at("months.0.terms_ending") == 2
+  })
+}
+
 test "the panel rotates by itself, even across a restart" with scenarios {
   with_server(() => {
     root = log_in("root")
