@@ -65,6 +65,7 @@ type Model {
   lookahead: Int = 0,
   turnover_limit: Int = 1,
   retired: List<Int> = [],                // The days on which retirements took effect.
+  terms_ended: List<Int> = [],            // The first day off the panel after each full term.
   rosters: List<List<(Int, Kind)>> = [],  // The members of each day that has ended.
 }
 
@@ -162,6 +163,28 @@ fn Model.retirements_in(self, wanted: time.YearMonth) -> Int {
   (@retired + @homes.filter_map(home => home.retires_on)).count(day => month(day) == wanted)
 }
 
+// Lives to the end of this month and the next, and looks back on each.
+fn Model.two_months(self) -> List<forecast.Month> {
+  var later = Model { ..self, rosters: [] }, months = List<forecast.Month>()
+  while months.size < 2 {
+    this_month = month(later.day)
+    if month(later.day + 1) != this_month {
+      kinds = later.roster().map(((_, kind)) => kind)
+      months.push(forecast.Month {
+        month: this_month,
+        terms_ending: later.terms_ended.count(day => month(day) == this_month),
+        early_retirements: later.retired.count(day => month(day) == this_month),
+        members: kinds.size,
+        shortfall: later.shortfall_of(kinds),
+      })
+    }
+
+    later.next_day()
+  }
+
+  months
+}
+
 fn Model.next_day(edit self) {
   @rosters.push(@roster())
   @day += 1
@@ -173,6 +196,7 @@ fn Model.next_day(edit self) {
     home.offer = max(home.offer - 1, 0)
     home.cooling = max(home.cooling - 1, 0)
     home.pause = max(home.pause - 1, 0)
+    if home.term == 1 { @terms_ended.push(@day) }
     if home.term == 1 { home.leave() } else { home.term = max(home.term - 1, 0) }
   }
 
@@ -375,6 +399,7 @@ fn compare(kinds: [Kind; 5], wanted: [Wanted; 6], steps: [(Step, Bool)]) {
     take_step(edit state, edit model, step)
     if ends_day { model.next_day() }
     expect balance(state, first_day + model.day).with_offers.shortfall() == model.shortfall_with([])
+    expect forecast.by_month(state, first_day + model.day, 2) == model.two_months()
   }
 
   // By now this is partly history and partly forecast.
