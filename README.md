@@ -70,7 +70,7 @@ sessions that it has go on working. Wrong passwords don't count.
 | | `POST /household/undo-withdrawal` | Goes on with the stay that a withdrawal ended today |
 | analyst | `GET /membership/DATE` | Lists that day's valid members, with their groups on that day |
 | | `GET /balance` | Shows each group's target, members, open offers and shortfall |
-| | `GET /forecast?months=12` | Counts each month's departures, and the members and shortfall at its end if nobody joins |
+| | `GET /forecast?months=12` | Counts each month's ends of term and early retirements, including this month's so far, and the members and shortfall at its end if nobody joins |
 | | `GET /departures?through=DATE` | Lists who is due to leave, when and why |
 | | `GET /policy`, `/targets` | Shows the settings |
 | manager | `PUT /targets` | Sets counts for `regions`, `sizes` (1, 2, 3, 4, 5+) and `ages` (18-34, 35-49, 50-64, 65+) |

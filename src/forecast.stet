@@ -5,7 +5,7 @@ import ./calendar { Day }
 import ./gaps { Gaps }
 import ./profile { Profile }
 import ./state { State }
-import ./stay { Ending }
+import ./stay { Stay }
 
 // `members` and `shortfall` are those of the month's last day.
 pub data Month {
@@ -19,43 +19,47 @@ pub data Month {
 pub Month is Json
 
 // What the forecast needs of a household. Whole ones, with their histories, wouldn't fit in memory.
-data Serving { profile: Profile, end: Day, ending: Ending, is_member_by_month: List<Bool> }
+data Serving { profile: Profile, is_member_by_month: List<Bool> }
 
-// Begins with this month, and leaves out those who have already gone.
+// Begins with this month, whose departures include those who have already gone.
 pub fn by_month(state: State, today: Day, count: Size) -> List<Month> {
-  months = List.filled_by(count, ahead => calendar.month_after(today, ahead))
-  last_days = months.map(month => month.last_day().day_number())
+  var months = List.filled_by(count, ahead => Month { month: calendar.month_after(today, ahead) })
+  last_days = months.map(forecast => forecast.month.last_day().day_number())
   var serving = List<Serving>()
   for row in state.households.all() {
     household = row.value()
-    stay = household.current_stay(today) else continue
+    count_departures(edit months, household.stays, today)
+    if household.current_stay(today) is none { continue }
     serving.push(Serving {
       profile: household.profile,
-      end: stay.end,
-      ending: stay.ending,
       is_member_by_month: last_days.map(day => household.is_member_on(day)),
     })
   }
 
-  List.filled_by(count, ahead => {
-    month = months[ahead]
-    first_day = month.first_day().day_number()
-    var forecast = Month { month }, gaps = Gaps(state.targets)
+  for ahead, edit forecast in months {
+    var gaps = Gaps(state.targets)
     for household in serving {
-      if first_day <= household.end <= last_days[ahead] {
-        if household.ending is :retired {
-          forecast.early_retirements += 1
-        } else {
-          forecast.terms_ending += 1
-        }
-      }
-
       if household.is_member_by_month[ahead] {
         forecast.members += 1
-        gaps.add(household.profile.traits_in(month.year))
+        gaps.add(household.profile.traits_in(forecast.month.year))
       }
     }
 
-    Month { ..forecast, shortfall: gaps.shortfall() }
-  })
+    forecast.shortfall = gaps.shortfall()
+  }
+
+  months
+}
+
+fn count_departures(edit months: [Month], stays: [Stay], today: Day) {
+  for stay in reverse stays {
+    ahead = calendar.months_ahead(today, stay.end)
+    if ahead < 0 { break }
+    if ahead >= months.size { continue }
+    match stay.ending {
+      :term_over => months[ahead].terms_ending += 1
+      :retired => months[ahead].early_retirements += 1
+      :withdrew => {}
+    }
+  }
 }
