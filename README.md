@@ -47,8 +47,9 @@ After demoting an admin or a manager, look in `GET /roles` for accounts that it 
   is waiting to take their places, so look at `GET /households?status=waiting` first.
 - *A disk that stays full.* Signing up, in and out, withdrawing and small changes by staff then share a
   reserve of about 1 MB. It lasts for about 1,000 sign-ins or sign-ups, or about 4,000 withdrawals of
-  households with short histories. After that, withdrawals get 507 too, until you make room. One account's
-  sign-ins take 50 days to use it up, but 50 accounts can do it in a day, and one address's sign-ups in an hour.
+  households with short histories, or 1,500 if managers record them under idempotency keys. After that,
+  withdrawals get 507 too, until you make room. One account's sign-ins take 50 days to use it up, but 50
+  accounts can do it in a day, and one address's sign-ups in an hour.
 
 ## Routes
 
@@ -168,11 +169,16 @@ and role. That the date follows the clock, and that signing in finds the right a
   pauses, resumes, takes back a withdrawal or volunteers.
 - *Recorded withdrawals.* Anyone else who withdraws a household is a manager or an admin. That's an ordinary
   withdrawal, plus one record with that day's date and their own name. No record is added in any other way,
-  or is ever changed or removed.
+  or is ever changed or removed. A household never gets a second record with the same manager and key. That a
+  record holds its request's key, and that a repeat gets the first reply, are only tested.
+- *Taking back offers.* Only a manager or an admin can end another household's offer, or end any offer and leave
+  the household eligible that day. Unless it's a recorded withdrawal, that changes only the offer and the wait.
 
 **Proved of each action.** These proofs stop short of the routes. It's only tested that a route runs just
 the right action, with the values that were sent, saves the result and shows it, and saves nothing if it refuses.
 - *Joining.* Accepting an open offer makes a household a member for each day of its term.
+- *Taking back an offer.* This works just when the offer is open. The household then has none, and if it has
+  rested and hasn't withdrawn, it's `waiting`, and in line from that day.
 - *Pauses.* Pausing takes a household out of the membership until its first day back. Resuming puts it back
   at once. That a pause ends by itself is only tested.
 - *Leaving.* No rule can refuse a withdrawal. The household loses any offer, leaves the pool, and isn't a
@@ -197,8 +203,8 @@ Three proofs start from an empty store: the turnover limit, that no household is
 member, and that any household can withdraw. Nothing checks older data for those when the server starts.
 
 **Also checked on every change,** which isn't saved if it breaks one: the rules in src/state.stet, on
-the date, the past, new stays, new offers, answering for oneself, withdrawals' records, a rotation's minimum
-stay and notice, and the turnover limit.
+the date, the past, new stays, making and taking back offers, answering for oneself, withdrawals' records and
+keys, a rotation's minimum stay and notice, and the turnover limit.
 
 **Only tested**
 - The reports, the choice of surplus members, that the hourly round runs, and what survives a crash.
@@ -212,11 +218,13 @@ stay and notice, and the turnover limit.
 - That data from before withdrawals could be recorded, or from before rotations, still opens, and that
   an older release's withdrawal can't be taken back.
 - Who may use each route, which is tried for every route and every role.
+- Who may change whose role, which is tried for every combination. That one admin is left when two demote each
+  other at once, that an admin can be demoted on a full disk, and that `GET /roles` lists all the staff.
 - That a household can't see another. Its replies are compared with and without another household's
   registering, moving, accepting or withdrawing. Whether it's invited does depend on the others, and so
   does whether a month has room for its undo.
-- Rounds of invitations and of retirements, pauses, withdrawals, undos, planned retirements and each day's
-  membership are compared with a plain model, with a lookahead and across a new year.
+- Rounds of invitations and of retirements, offers taken back, pauses, withdrawals, undos, planned retirements,
+  the forecast and each day's membership are compared with a plain model, with a lookahead and across a new year.
 - Rotations and their canceling are compared with another plain model, on panels of up to 40 households.
 - test/run.stet runs the built server with 200,000 households, where a round takes about 0.1 s.
 - test/crowded.stet has all 200,000 due to leave on one day, in 1,000 regions. A rotation of 5,000 then

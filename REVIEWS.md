@@ -1,5 +1,7 @@
 # Reviews
 
+Gaps 2, 10, 12 and 13 below have since been closed, and so has the part of 15 about taking back offers.
+
 ## 2027-01-07, at 06e045a (after undos were added)
 **No bug found.**
 
