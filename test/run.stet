@@ -183,7 +183,7 @@ fn take_back_an_offer(api: web.Client) {
   expect_count("shortfall", call(api, "GET", "/balance").at("shortfall").int(), shortfall + 1)
 }
 
-// Root's account is the newest, so each page has to pass over half of the households.
+// Root's account is the newest, so the list has to pass over every household.
 fn list_staff(api: web.Client) {
   for n in [1, max_accounts / 2] {
     appointment = json.object().put("name", "home{n}").put("role", "analyst").finish()
