@@ -57,8 +57,15 @@ Anyone can `POST /signup` and `/login` with a `name` and a `password`, and then 
 can do all that the ones above it can. Dates look like 2027-03-01. A list takes `limit` (up to
 10,000) and `cursor`, and goes on until its `next` is null. A refusal is `{"error":…,"message":…}`.
 
-An account can sign in 20 times a day. After that, `/login` gets 429 until midnight UTC, though the
-sessions that it has go on working. Wrong passwords don't count.
+A session lasts 30 days. An account keeps at most 20, and one more ends the least recently used. An account can
+sign in 20 times a day, not counting wrong passwords. After that, `/login` gets 429 until midnight.
+
+Days are in UTC. A day's membership has `is_final` from just after its midnight, and a later day's is a forecast.
+On a full disk, a day doesn't become final by itself.
+
+`PUT /targets` replaces all of the targets, and a group that it leaves out has a target of 0. A round takes at most
+5,000 households, and a forecast has at most 60 months. The service sends no mail: a household sees its offer when it
+signs in.
 
 | Role | Route | What it does |
 |-|-|-|
