@@ -72,6 +72,21 @@ fn act(client: TestClient, action: Str, body: Str = "") -> Reply {
   client.post("/household/{action}", body)
 }
 
+fn accept(client: TestClient) { expect act(client, "accept").status() == 200 }
+
+fn withdraw(client: TestClient) { expect act(client, "withdraw").status() == 200 }
+
+fn record_count(client: TestClient) -> Int {
+  client.get("/household").int_at("recorded_withdrawals.size")
+}
+
+fn with_key(client: TestClient, key: Str) -> TestClient {
+  client.with_header("idempotency-key", key)
+}
+
+// `set_disk_fault(:full)` would fail every write, even to the space that the store has reserved.
+fn fill_disk() { main_host().edit_disk(disk => disk.free_bytes = 0) }
+
 // Runs a round of invitations or retirements, and returns the ids of those who were chosen.
 fn run_round(manager: TestClient, path: Str, round: Str = `{}`) -> List<Text> {
   reply = manager.post(path, round)
@@ -98,7 +113,7 @@ fn fill_panel(manager: TestClient, names: [Str]) -> List<TestClient> {
   set_targets(manager, "\{\"regions\":\{\"north\":{names.size},\"south\":0}}")
   clients = names.map(name => register(name, "north"))
   expect invite(manager).size == names.size
-  for client in clients { expect act(client, "accept").status() == 200 }
+  for client in clients { accept(client) }
   clients
 }
 
@@ -194,7 +209,7 @@ test "an admin can be shut out on a full disk, on any day" with scenarios {
   days = each(0, 1)
   with_server(() => {
     (root, eve, bo) = (log_in("root"), hire("eve", "admin"), register("bo", "north"))
-    main_host().edit_disk(disk => disk.free_bytes = 0)
+    fill_disk()
     withdraw(bo)  // The store now knows that the disk is full.
     move_clock(day * days)
     expect set_role(root, "eve", "household") == 204
@@ -275,7 +290,7 @@ test "an account can sign in 20 times a day, and its sessions go on working" wit
     refusal = try_log_in("ann")
     expect refusal.status() == 429 and refusal.text_at("error") == "too_many"
     for reply in replies.filter(reply => reply.status() == 200) {
-      expect act(as_user("ann").with_login(reply), "withdraw").status() == 200
+      withdraw(as_user("ann").with_login(reply))
     }
 
     seconds = refusal.header("retry-after").to_int() else panic("it's a number")
@@ -451,7 +466,8 @@ test "with a lookahead, a member is replaced before it leaves" with scenarios {
     expect root.patch("/policy", `{"max_stay_days":10,"lookahead_days":10}`).status() == 400
     set_policy(root, `{"max_stay_days":10,"lookahead_days":3}`)
     (ann, bo) = (register("ann", "north"), register("bo", "north"))
-    expect invite(root) == [id_of(ann)] and act(ann, "accept").status() == 200
+    expect invite(root) == [id_of(ann)]
+    accept(ann)
 
     move_clock(day * 6)
     expect invite(root) == []
@@ -475,7 +491,8 @@ test "a household that pauses or withdraws is replaced" with scenarios {
     root = log_in("root")
     set_targets(root, `{"regions":{"north":1}}`)
     (ann, bo, cy) = (register("ann", "north"), register("bo", "north"), register("cy", "north"))
-    expect invite(root) == [id_of(ann)] and act(ann, "accept").status() == 200
+    expect invite(root) == [id_of(ann)]
+    accept(ann)
 
     expect act(ann, "pause", `{"until":"2027-04-01"}`).text_at("resumes_on") == "2027-04-01"
     expect invite(root) == [id_of(bo)]
@@ -510,7 +527,8 @@ test "whatever fails, a withdrawal that was acknowledged is kept" with scenarios
   with_server(() => {
     (root, ann) = (log_in("root"), register("ann", "north"))
     set_targets(root, `{"regions":{"north":1}}`)
-    expect invite(root).size == 1 and act(ann, "accept").status() == 200
+    expect invite(root).size == 1
+    accept(ann)
 
     reply = simulate(() => act(ann, "withdraw"))
     if reply.end is :status(200) { expect status_of(ann) == "withdrawn" }
@@ -518,17 +536,16 @@ test "whatever fails, a withdrawal that was acknowledged is kept" with scenarios
   })
 }
 
-// `set_disk_fault(:full)` would fail every write, even to the space that the store has reserved.
 test "a household can still log in and withdraw when the disk is full" with scenarios {
   with_server(() => {
     root = log_in("root")
     [ann, bo, cy] = fill_panel(root, ["ann", "bo", "cy"]) else panic("three have joined")
-    main_host().edit_disk(disk => disk.free_bytes = 0)
+    fill_disk()
 
     // Ann's write is the one that finds the disk full, and by Cy's the store knows that it is.
-    expect act(ann, "withdraw").status() == 200
+    withdraw(ann)
     expect act(bo, "pause", `{}`).status() == 507
-    expect act(log_in("cy"), "withdraw").status() == 200
+    withdraw(log_in("cy"))
     expect act(cy, "volunteer").status() == 507
 
     power_loss()
@@ -540,10 +557,10 @@ test "a household can still log in and withdraw when the disk is full" with scen
 test "a withdrawal can be repeated the next day, with the disk still full" with scenarios {
   with_server(() => {
     ann = register("ann", "north")
-    main_host().edit_disk(disk => disk.free_bytes = 0)
-    expect act(ann, "withdraw").status() == 200
+    fill_disk()
+    withdraw(ann)
     move_clock(day)
-    expect act(ann, "withdraw").status() == 200
+    withdraw(ann)
   })
 }
 
@@ -552,9 +569,9 @@ test "repeated withdrawals don't use up the room that another household needs" w
   set_time_limit(5m)
   with_server(() => {
     [ann, bo] = fill_panel(log_in("root"), ["ann", "bo"]) else panic("two have joined")
-    main_host().edit_disk(disk => disk.free_bytes = 0)
+    fill_disk()
     for _ in 0..5_000 { _ = act(ann, "withdraw") }
-    expect act(bo, "withdraw").status() == 200
+    withdraw(bo)
   })
 }
 
@@ -564,7 +581,7 @@ test "repeated sign-ins don't use up the room that other households need" with s
   with_server(() => {
     mia = hire("mia", "manager")
     [_, _, cy] = fill_panel(mia, ["ann", "bo", "cy"]) else panic("three have joined")
-    main_host().edit_disk(disk => disk.free_bytes = 0)
+    fill_disk()
     for attempt in 0..1_500 {
       reply = try_log_in("ann")
       if attempt < 5 { expect reply.status() == 200 }
@@ -574,7 +591,8 @@ test "repeated sign-ins don't use up the room that other households need" with s
     }
 
     bo = try_log_in("bo")
-    expect bo.status() == 200 and act(as_user("bo").with_login(bo), "withdraw").status() == 200
+    expect bo.status() == 200
+    withdraw(as_user("bo").with_login(bo))
     expect record_withdrawal(log_in("mia"), cy).status() == 200
   })
 }
@@ -591,7 +609,7 @@ fn routes_that_save(client: TestClient, key: Str?) -> List<Text> {
       `{}`
     }
 
-    caller = client.with_header("idempotency-key", key.map(it => "{it}{pattern}") else "")
+    caller = with_key(client, key.map(it => "{it}{pattern}") else "")
     for path in fill_in_path(pattern, [id_of(client)]) {
       files = main_host().edit_disk(disk => copy disk.files)
       is_accepted = caller.call(method, path, body).status() < 300
@@ -606,8 +624,8 @@ test "on a full disk, all that a household can save is one withdrawal" with scen
   has_keys = each(false, true)
   with_server(() => {
     [ann, bo] = fill_panel(log_in("root"), ["ann", "bo"]) else panic("two have joined")
-    main_host().edit_disk(disk => disk.free_bytes = 0)
-    expect act(bo, "withdraw").status() == 200  // The store now knows that the disk is full.
+    fill_disk()
+    withdraw(bo)  // The store now knows that the disk is full.
 
     saved = ["a", "b", "c"].map(key => routes_that_save(ann, if has_keys { key } else { none }))
     expect saved == [["/household/withdraw"], [], []]
@@ -620,7 +638,7 @@ test "on a full disk, all that a household can save is one withdrawal" with scen
 fn use_every_route(round: Int) {
   spellings = ["ann", "Ann", "ANN"]
   logins = tasks.map_index(spellings.size, i => {
-    caller = anonymous().with_header("idempotency-key", "login {round} {i}")
+    caller = with_key(anonymous(), "login {round} {i}")
     caller.post("/login", "name={spellings[i]}&password=ann+password", :form)
   })
 
@@ -628,7 +646,7 @@ fn use_every_route(round: Int) {
   for i, login in logins.filter(reply => reply.status() == 200) {
     session = as_user("ann").with_login(login)
     _ = routes_that_save(session, "{round} {i}")
-    _ = session.with_header("idempotency-key", "logout {round} {i}").post("/logout", "")
+    _ = with_key(session, "logout {round} {i}").post("/logout", "")
   }
 }
 
@@ -636,8 +654,8 @@ test "on a full disk, one account soon runs out of ways to save anything that da
   set_time_limit(5m)
   with_server(() => {
     [ann, bo] = fill_panel(log_in("root"), ["ann", "bo"]) else panic("two have joined")
-    main_host().edit_disk(disk => disk.free_bytes = 0)
-    expect act(bo, "withdraw").status() == 200  // The store now knows that the disk is full.
+    fill_disk()
+    withdraw(bo)  // The store now knows that the disk is full.
     for round in 0..20 { use_every_route(round) }
     wait(1h, jumps: 10)  // The store rewrites its reserve once, even if nobody calls it.
 
@@ -657,7 +675,7 @@ test "a household can't fill the store by repeating a request under new keys" wi
     ann = register("ann", "north")
     row_count = stored_rows().size
     for n in 0..100 {
-      expect put_profile(ann.with_header("idempotency-key", "key{n}"), "north").status() == 200
+      expect put_profile(with_key(ann, "key{n}"), "north").status() == 200
     }
 
     expect stored_rows().size == row_count
@@ -672,7 +690,7 @@ test "no route stores a second row for a household" with scenarios {
     expect invite(root) == [id_of(ann)]
 
     row_count = stored_rows().size
-    expect act(ann.with_header("idempotency-key", "answer"), answer).status() == 200
+    expect act(with_key(ann, "answer"), answer).status() == 200
     expect routes_that_save(ann, "a").size >= 3
     expect stored_rows().size == row_count
   })
@@ -685,7 +703,8 @@ test "analysts get the membership of any day, as it was on that day" with scenar
     [ann, bo, cy] = fill_panel(root, ["ann", "bo", "cy"]) else panic("three have joined")
     move_clock(day)
     expect act(ann, "pause", `{"until":"2027-03-04"}`).status() == 200
-    expect act(bo, "withdraw").status() == 200 and put_profile(cy, "south").status() == 200
+    withdraw(bo)
+    expect put_profile(cy, "south").status() == 200
 
     expect members_on(ada, "2027-03-01") == [id_of(ann), id_of(bo), id_of(cy)].sorted()
     expect members_on(ada, "2027-03-03") == [id_of(cy)]
@@ -707,7 +726,7 @@ test "setting the clock back doesn't reopen a day" with scenarios {
     root = log_in("root")
     [ann, bo] = fill_panel(root, ["ann", "bo"]) else panic("two have joined")
     move_clock(day * 2)
-    expect act(ann, "withdraw").status() == 200
+    withdraw(ann)
     move_clock(day * -5)
     expect act(bo, "withdraw").text_at("stays.0.leaves_on") == "2027-03-03"
     expect members_on(root, "2027-03-02").size == 2
@@ -755,14 +774,17 @@ test "early retirements stop at each month's limit, and withdrawals don't" with 
     expect members_on(root, "2027-03-31") == [id_of(bo), id_of(cy)].sorted()
 
     // Withdrawing before the retirement, or canceling it, gives its place in the month back.
-    expect act(ann, "withdraw").status() == 200 and retire(root, cy, "2027-03-02") == 204
+    withdraw(ann)
+    expect retire(root, cy, "2027-03-02") == 204
     expect cancel_retirement(root, bo) == 204 and cancel_retirement(root, bo) == 409
     expect members_on(root, "2027-06-08") == [id_of(bo)]
 
     // One that has taken effect goes on counting.
     move_clock(day)
-    expect cancel_retirement(root, cy) == 409 and act(cy, "withdraw").status() == 200
-    expect retire(root, bo, "2027-03-15") == 409 and act(bo, "withdraw").status() == 200
+    expect cancel_retirement(root, cy) == 409
+    withdraw(cy)
+    expect retire(root, bo, "2027-03-15") == 409
+    withdraw(bo)
   })
 }
 
@@ -934,7 +956,7 @@ test "of several withdrawals at the same time, only the first is saved" with sce
 
     expect replies.all(reply => reply.text_at("status") == "withdrawn")
     expect replies[0].body == replies[1].body
-    expect ann.get("/household").int_at("recorded_withdrawals.size") <= 1
+    expect record_count(ann) <= 1
   })
 }
 
@@ -947,7 +969,7 @@ test "whatever fails, a withdrawal and its record are saved together" with scena
 
     has_left = status_of(ann) == "withdrawn"
     expect has_left or reply.end is not :status(200)
-    expect ann.get("/household").int_at("recorded_withdrawals.size") == if has_left { 1 } else { 0 }
+    expect record_count(ann) == if has_left { 1 } else { 0 }
   })
 }
 
@@ -955,12 +977,12 @@ test "a withdrawal can be recorded on a full disk, and a repeat saves nothing" w
   with_server(() => {
     root = log_in("root")
     [ann, bo] = fill_panel(root, ["ann", "bo"]) else panic("two have joined")
-    main_host().edit_disk(disk => disk.free_bytes = 0)
+    fill_disk()
     for client in [ann, bo] { expect record_withdrawal(root, client).status() == 200 }
 
     for key in ["today", "tomorrow"] {
       files = main_host().edit_disk(disk => copy disk.files)
-      expect record_withdrawal(root.with_header("idempotency-key", key), ann).status() == 200
+      expect record_withdrawal(with_key(root, key), ann).status() == 200
       expect main_host().edit_disk(disk => disk.files == files)
       move_clock(day)
     }
@@ -986,25 +1008,33 @@ test "on a full disk, a household of any status can leave in either way, on any 
   with_server(() => {
     root = log_in("root")
     (ann, bo) = (household_that_is(status, root), register("bo", "north"))
-    main_host().edit_disk(disk => disk.free_bytes = 0)
-    expect act(bo, "withdraw").status() == 200  // The store now knows that the disk is full.
+    fill_disk()
+    withdraw(bo)  // The store now knows that the disk is full.
     move_clock(day * days)
 
     reply = if is_recorded { record_withdrawal(root, ann) } else { act(ann, "withdraw") }
     expect reply.status() == 200 and status_of(ann) == "withdrawn"
-    expect ann.get("/household").int_at("recorded_withdrawals.size")
-      == if is_recorded and status is not :withdrawn { 1 } else { 0 }
+    expect record_count(ann) == if is_recorded and status is not :withdrawn { 1 } else { 0 }
   })
+}
+
+// Starts the server on a file that an older build saved. The scene is given a new admin of that
+// name.
+fn with_older_data(saved: [u8], admin: Str, scene: fn(TestClient)) {
+  scenarios.run(
+    main,
+    settings: ["DATA=old", "ADMIN_NAME={admin}", "ADMIN_PASSWORD={admin} password"],
+    files: [("old/state.1", saved)],
+    () => scene(log_in(admin)),
+  )
 }
 
 // A build from before withdrawals could be recorded wrote this on 2027-01-07. Ann is a member, Bo
 // has joined and withdrawn, and Cy is waiting.
-const old_data: [u8] = embed "../test/old_data/state.1"
+const before_records: [u8] = embed "../test/old_data/state.1"
 
 test "older data opens with no records, and a new one outlasts a restart" with scenarios {
-  environment: List<Str> = ["DATA=old", "ADMIN_NAME=mia", "ADMIN_PASSWORD=mia password"]
-  scenarios.run(main, settings: environment, files: [("old/state.1", old_data)], () => {
-    mia = log_in("mia")
+  with_older_data(before_records, "mia", mia => {
     listed = mia.get("/households")
     for i, status in ["member", "withdrawn", "waiting"] {
       expect listed.text_at("households.{i}.household.status") == status
@@ -1021,9 +1051,8 @@ test "older data opens with no records, and a new one outlasts a restart" with s
 }
 
 test "staff whom an older release appointed are listed" with scenarios {
-  environment: List<Str> = ["DATA=old", "ADMIN_NAME=mia", "ADMIN_PASSWORD=mia password"]
-  scenarios.run(main, settings: environment, files: [("old/state.1", old_data)], () => {
-    expect staff_of(log_in("mia")) == ["mia admin", "root admin"]
+  with_older_data(before_records, "mia", mia => {
+    expect staff_of(mia) == ["mia admin", "root admin"]
   })
 }
 
@@ -1042,7 +1071,7 @@ test "the forecast has each month's departures, and the shortfall that they leav
       `{"month":"2027-05","terms_ending":2,"early_retirements":0,"members":0,"shortfall":3}`,
     ]
 
-    expect act(cy, "withdraw").status() == 200
+    withdraw(cy)
     expect ada.get("/departures").int_at("departures.size") == 2
     soon = ada.get("/departures?through=2027-03-31")
     expect soon.int_at("departures.size") == 1 and soon.text_at("departures.0.ending") == "retired"
@@ -1061,7 +1090,8 @@ test "the forecast's first month counts those who have already left, unless they
     set_policy(root, `{"max_stay_days":730}`)
     set_targets(root, `{"regions":{"north":5}}`)
     homes = ["bo", "cy", "di", "ed"].map(name => register(name, "north"))
-    expect invite(root).size == 4 and homes.all(home => act(home, "accept").status() == 200)
+    expect invite(root).size == 4
+    for home in homes { accept(home) }
     [bo, cy, di, _] = homes else panic("four more have joined")
     expect retire(root, bo, "2027-03-10") == 204 and retire(root, cy, "2027-03-20") == 204
 
@@ -1084,7 +1114,8 @@ test "the forecast counts both of a household's stays that end in one month" wit
     set_policy(root, `{"max_stay_days":2,"rest_days":1}`)
     [ann] = fill_panel(root, ["ann"]) else panic("one has joined")
     move_clock(day * 3)
-    expect invite(root) == [id_of(ann)] and act(ann, "accept").status() == 200
+    expect invite(root) == [id_of(ann)]
+    accept(ann)
     expect root.get("/forecast").int_at("months.0.terms_ending") == 2
   })
 }
@@ -1099,7 +1130,8 @@ test "the panel rotates by itself, even across a restart" with scenarios {
 
     set_policy(root, `{"invites_hourly":true,"max_stay_days":2}`)
     wait(1h, jumps: 10)
-    expect act(ann, "accept").status() == 200 and status_of(bo) == "waiting"
+    accept(ann)
+    expect status_of(bo) == "waiting"
 
     kill()
     move_clock(day * 2)
@@ -1244,7 +1276,8 @@ test "a rotation saves what its preview showed, and a second one plans nothing" 
     departures = root.get("/departures").body
     set_policy(root, `{"rotation_min_stay_days":36500,"rotation_notice_days":36500}`)
     expect root.get("/departures").body == departures
-    expect act(ed, "pause", `{}`).status() == 200 and act(di, "withdraw").status() == 200
+    expect act(ed, "pause", `{}`).status() == 200
+    withdraw(di)
     expect leaving_by_rotation(root) == ["cy", "ed"]
   })
 }
@@ -1301,7 +1334,7 @@ test "a retirement that has happened is one of its month's departures, and a wit
     root = skip_to("2029-02-05")
     set_policy(root, `{"monthly_turnover_limit":5,"rotation_notice_days":1}`)
     expect retire(root, log_in("ann"), "2029-02-05") == 204
-    expect act(log_in("bo"), "withdraw").status() == 200
+    withdraw(log_in("bo"))
 
     move_clock(day * 5)
     (tight, loose) = (rotate(root, 1), rotate(root, 2))
@@ -1377,9 +1410,7 @@ const before_rotations: [u8] = embed "../test/old_data/before_rotations.1"
 
 test "data from before rotations opens with the default settings, and none to cancel"
     with scenarios {
-  environment: List<Str> = ["DATA=old", "ADMIN_NAME=root", "ADMIN_PASSWORD=root password"]
-  scenarios.run(main, settings: environment, files: [("old/state.1", before_rotations)], () => {
-    root = log_in("root")
+  with_older_data(before_rotations, "root", root => {
     policy = root.get("/policy")
     expect policy.int_at("rotation_min_stay_days") == 180
     expect policy.int_at("rotation_notice_days") == 30
@@ -1398,8 +1429,6 @@ fn with_ann_and_bo(scene: fn(TestClient, TestClient, TestClient)) {
     scene(root, log_in("ann"), register("bo", "north"))
   })
 }
-
-fn withdraw(client: TestClient) { expect act(client, "withdraw").status() == 200 }
 
 fn undo(client: TestClient) -> Reply { act(client, "undo-withdrawal") }
 
@@ -1456,12 +1485,8 @@ test "a household takes back a recorded withdrawal, and the record stays" with s
   })
 }
 
-fn with_key(client: TestClient, key: Str) -> TestClient {
-  client.with_header("idempotency-key", key)
-}
-
 fn status_and_records(client: TestClient) -> (Text, Int) {
-  (status_of(client), client.get("/household").int_at("recorded_withdrawals.size"))
+  (status_of(client), record_count(client))
 }
 
 test "a manager's retry doesn't cancel an undo, and a new request does" with scenarios {
@@ -1488,7 +1513,7 @@ test "a recorded withdrawal takes effect once, from any status and on any disk" 
     root = log_in("root")
     (ann, bo) = (household_that_is(status, root), register("bo", "north"))
     room = main_host().edit_disk(disk => disk.free_bytes)
-    if is_full { main_host().edit_disk(disk => disk.free_bytes = 0) }
+    if is_full { fill_disk() }
     if is_full and each(false, true) { withdraw(bo) }  // The store then knows that it's full.
     first = record_withdrawal(with_key(root, "k1"), ann)
     expect first.status() == 200
@@ -1715,7 +1740,7 @@ test "whatever fails, an undo is saved whole, or can be tried again" with scenar
 
 test "an undo doesn't use a full disk's reserve" with scenarios {
   with_ann_and_bo((_, ann, _) => {
-    main_host().edit_disk(disk => disk.free_bytes = 0)
+    fill_disk()
     withdraw(ann)
     expect undo(ann).status() == 507 and status_of(ann) == "withdrawn"
   })
@@ -1739,7 +1764,7 @@ test "an undo works until midnight, and setting the clock back doesn't reopen it
 // No scene can sign in with a password that a real build saved, so this opens the store itself.
 test "an older release's withdrawal can't be taken back, even on its day"
     with Fs, Disk, FileInfo, FileControl = system.FakeDisk.new() {
-  Fs.files["data/state.1"] = old_data
+  Fs.files["data/state.1"] = before_records
   with saved_state.Store = database.open() {
     [ann, bo, _] = database.state().households.all().values() else panic("three have registered")
     today = time.Date { year: 2027, month: 1, day: 7 }.day_number()
@@ -1780,7 +1805,8 @@ test "a manager takes back offers, and those households wait in line from that d
     }
 
     expect mia.get("/balance").int_at("regions.north.offers") == 1
-    expect act(ann, "accept").status() == 200 and invite(mia) == []
+    accept(ann)
+    expect invite(mia) == []
     set_targets(mia, `{"regions":{"north":3}}`)
     expect invite(mia) == [id_of(di), id_of(bo)]
   })
@@ -1838,14 +1864,17 @@ fn set_up_customer(name: Str) -> Customer {
     root,
     `{"regions":{"north":3,"south":1},"sizes":{"1":1,"2":1},"ages":{"35-49":1,"65+":1}}`,
   )
-  expect act(owner, "withdraw").status() == 200 and act(owner, "volunteer").status() == 200
+  withdraw(owner)
+  expect act(owner, "volunteer").status() == 200
   expect record_withdrawal(root, owner).status() == 200 and act(owner, "volunteer").status() == 200
   expect invite(root).has(id_of(owner)) and take_back_offer(root, owner).status() == 204
   expect invite(root).has(id_of(owner)) and act(owner, "decline").status() == 200
   move_clock(day)
-  expect invite(root).has(id_of(owner)) and act(owner, "accept").status() == 200
+  expect invite(root).has(id_of(owner))
+  accept(owner)
   expect act(owner, "pause", `{}`).status() == 200 and act(owner, "resume").status() == 200
-  expect act(owner, "withdraw").status() == 200 and undo(owner).status() == 200
+  withdraw(owner)
+  expect undo(owner).status() == 200
   tomorrow = root.get("/balance").text_at("counted_on")
   expect retire(root, owner, tomorrow) == 204 and cancel_retirement(root, owner) == 204
   expect preview_rotation(root, 1).status() == 200 and rotate(root, 1).status() == 200
@@ -1884,9 +1913,11 @@ test "a household can't tell what another has done" with scenarios {
     })
 
     // These only work in the right order, so the test wouldn't find them by itself.
-    expect act(cy, "decline").status() == 200 and act(bo, "accept").status() == 200
+    expect act(cy, "decline").status() == 200
+    accept(bo)
     expect act(bo, "pause", `{}`).status() == 200 and act(bo, "resume").status() == 200
-    expect act(bo, "withdraw").status() == 200 and undo(bo).status() == 200
+    withdraw(bo)
+    expect undo(bo).status() == 200
   })
 }
 
@@ -1898,7 +1929,7 @@ fn set_up_with_neighbors(name: Str) -> Customer {
   set_targets(root, `{"regions":{"north":0,"east":9}}`)
   neighbors = ["left", "right"].map(side => register("{name}{side}", "east", 4, 2000))
   _ = invite(root)
-  for neighbor in neighbors { expect act(neighbor, "accept").status() == 200 }
+  for neighbor in neighbors { accept(neighbor) }
   expect rotate(root, 1).int_at("retirements.size") > 0 and cancel_rotation(root) != []
   set_up_customer(name)
 }
