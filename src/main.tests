@@ -5,116 +5,20 @@ import tasks
 import time
 import server/access_test { Customer }
 import server/request_search
-import server/two_worlds
 import server/scenarios {
-  Reply, TestClient, anonymous, as_user, becomes_true, day, fill_in_path, kill, main_host,
-  move_clock, power_loss, served_routes, set_disk_fault, start, stored_rows, wait,
+  TestClient, anonymous, as_user, becomes_true, day, fill_in_path, kill, main_host, move_clock,
+  power_loss, served_routes, start, stored_rows, wait,
 }
+import server/two_worlds
 import ./household { Status }
 import ./policy { max_regions }
 import ./profile { max_region_bytes }
-
-// The server has three regions, wants nobody yet, and only invites when a test asks it to.
-fn with_server(scene: fn()) {
-  scenarios.run(main, settings: ["ADMIN_NAME=root", "ADMIN_PASSWORD=root password"], () => {
-    root = log_in("root")
-    set_policy(root, `{"invites_hourly":false}`)
-    set_targets(root, `{"regions":{"north":0,"south":0,"east":0}}`)
-    scene()
-  })
-}
-
-fn set_targets(manager: TestClient, targets: Str) {
-  expect manager.put("/targets", targets).status() == 200
-}
-
-fn set_policy(manager: TestClient, changes: Str) {
-  expect manager.patch("/policy", changes).status() == 200
-}
-
-fn sign_up(name: Str) -> TestClient {
-  as_user(name)
-    .with_login(anonymous().post("/signup", "name={name}&password={name}+password", :form))
-}
-
-fn try_log_in(name: Str) -> Reply {
-  anonymous().post("/login", "name={name}&password={name}+password", :form)
-}
-
-fn log_in(name: Str) -> TestClient { as_user(name).with_login(try_log_in(name)) }
-
-fn set_role(client: TestClient, name: Str, role: Str) -> Int {
-  client.put("/roles", json.object().put("name", name).put("role", role).finish()).status()
-}
-
-fn hire(name: Str, role: Str) -> TestClient {
-  client = sign_up(name)
-  expect set_role(log_in("root"), name, role) == 204
-  client
-}
-
-fn put_profile(client: TestClient, region: Str, size: Int = 2, birth_year: Int = 1980) -> Reply {
-  body = json.object().put("region", region).put("size", size).put("birth_year", birth_year)
-  client.put("/household", body.finish())
-}
-
-fn register(name: Str, region: Str, size: Int = 2, birth_year: Int = 1980) -> TestClient {
-  client = sign_up(name)
-  expect put_profile(client, region, size, birth_year).status() == 201
-  client
-}
-
-fn id_of(client: TestClient) -> Text { client.get("/household").text_at("id") }
-
-fn status_of(client: TestClient) -> Text { client.get("/household").text_at("status") }
-
-fn act(client: TestClient, action: Str, body: Str = "") -> Reply {
-  client.post("/household/{action}", body)
-}
-
-fn accept(client: TestClient) { expect act(client, "accept").status() == 200 }
-
-fn withdraw(client: TestClient) { expect act(client, "withdraw").status() == 200 }
-
-fn record_count(client: TestClient) -> Int {
-  client.get("/household").int_at("recorded_withdrawals.size")
-}
-
-fn with_key(client: TestClient, key: Str) -> TestClient {
-  client.with_header("idempotency-key", key)
-}
-
-// `set_disk_fault(:full)` would fail every write, even to the space that the store has reserved.
-fn fill_disk() { main_host().edit_disk(disk => disk.free_bytes = 0) }
-
-// Runs a round of invitations or retirements, and returns the ids of those who were chosen.
-fn run_round(manager: TestClient, path: Str, round: Str = `{}`) -> List<Text> {
-  reply = manager.post(path, round)
-  List.filled_by(reply.int_at("households.size"), i => reply.text_at("households.{i}"))
-}
-
-fn invite(manager: TestClient, round: Str = `{}`) -> List<Text> {
-  run_round(manager, "/invitations", round)
-}
-
-// The ids in a day's membership, in order. It's read in pages of two.
-fn members_on(analyst: TestClient, date: Str) -> List<Text> {
-  var ids = List<Text>(), cursor = ""
-  loop {
-    page = analyst.get("/membership/{date}?limit=2&cursor={cursor}")
-    for i in 0..page.int_at("members.size") { ids.push(page.text_at("members.{i}.household")) }
-    if page.json_at("next") == "null" { return ids }
-    cursor = page.text_at("next")
-  }
-}
-
-// Registers each of these in the north, and has it join the panel.
-fn fill_panel(manager: TestClient, names: [Str]) -> List<TestClient> {
-  set_targets(manager, "\{\"regions\":\{\"north\":{names.size},\"south\":0}}")
-  clients = names.map(name => register(name, "north"))
-  expect invite(manager).size == names.size
-  for client in clients { accept(client) }
-  clients
+import ./scenes/helpers {
+  accept, act, cancel_retirement, cancel_rotation, fill_disk, fill_panel, hire, household_that_is,
+  id_of, invite, least_role, leaving_by_rotation, log_in, members_on, moves_in, preview_rotation,
+  put_profile, record_count, record_withdrawal, register, retire, rotate, run_round, set_policy,
+  set_role, set_targets, sign_up, skip_to, staff_of, status_of, take_back_offer, try_log_in, undo,
+  with_ann_and_bo, with_cohort, with_key, with_server, withdraw,
 }
 
 test "a household registers and edits its profile, which outlasts a crash" with scenarios {
@@ -220,21 +124,6 @@ test "an admin can be shut out on a full disk, on any day" with scenarios {
   })
 }
 
-// Each member of staff, as a name and a role, in alphabetical order. It's read in pages of `limit`.
-fn staff_of(manager: TestClient, limit: Int = 1) -> List<Text> {
-  var staff = List<Text>(), cursor = ""
-  loop {
-    reply = manager.get("/roles?limit={limit}&cursor={cursor}")
-    expect reply.status() == 200 and 1 <= reply.int_at("staff.size") <= limit
-    page = json.parse(reply.body)
-    for entry in page.at("staff").items() {
-      staff.push("{entry.at("name").text()} {entry.at("role").text()}")
-    }
-
-    cursor = page.at("next").opt_text() else return staff.sorted()
-  }
-}
-
 test "the list of staff shows whom a demoted manager appointed" with scenarios {
   with_server(() => {
     root = log_in("root")
@@ -322,31 +211,6 @@ test "sign-ins come back each day, even while the panel's date stands still" wit
       move_clock(day)
     }
   })
-}
-
-// The least role that may use each route, as README.md has it. Anyone may use one with none.
-table least_role(route: Str) -> Role? {
-  "POST /signup"                    => none
-  "POST /login"                     => none
-  "GET /healthz"                    => none
-  "POST /logout"                    => :household
-  "GET /regions"                    => :household
-  "GET /household"                  => :household
-  "PUT /household"                  => :household
-  "POST /household/accept"          => :household
-  "POST /household/decline"         => :household
-  "POST /household/pause"           => :household
-  "POST /household/resume"          => :household
-  "POST /household/withdraw"        => :household
-  "POST /household/volunteer"       => :household
-  "POST /household/undo-withdrawal" => :household
-  "GET /membership/:date"           => :analyst
-  "GET /balance"                    => :analyst
-  "GET /forecast"                   => :analyst
-  "GET /departures"                 => :analyst
-  "GET /policy"                     => :analyst
-  "GET /targets"                    => :analyst
-  else                              => :manager
 }
 
 // A new route is taken to be for managers until it's listed above.
@@ -753,15 +617,6 @@ test "the balance counts each group, and managers see who holds an offer" with s
   })
 }
 
-fn retire(manager: TestClient, client: TestClient, date: Str) -> Int {
-  body = json.object().put("leaves_on", date).finish()
-  manager.put("/households/{id_of(client)}/retirement", body).status()
-}
-
-fn cancel_retirement(manager: TestClient, client: TestClient) -> Int {
-  manager.delete("/households/{id_of(client)}/retirement").status()
-}
-
 test "early retirements stop at each month's limit, and withdrawals don't" with scenarios {
   with_server(() => {
     root = log_in("root")
@@ -853,11 +708,6 @@ test "a surplus is retired by seniority, within the limit, and never into a shor
     expect cancel_retirement(root, di) == 204 and run_round(root, "/retirements") == [id_of(cy)]
     expect members_on(root, "2027-03-01") == [id_of(ann), id_of(di)].sorted()
   })
-}
-
-fn record_withdrawal(manager: TestClient, client: TestClient, reason: Str = "asked") -> Reply {
-  body = json.object().put("reason", reason).finish()
-  manager.post("/households/{id_of(client)}/withdrawal", body)
 }
 
 test "a manager withdraws a household, and each record of that stays" with scenarios {
@@ -987,19 +837,6 @@ test "a withdrawal can be recorded on a full disk, and a repeat saves nothing" w
       move_clock(day)
     }
   })
-}
-
-// A new household that has the given status.
-fn household_that_is(status: Status, manager: TestClient) -> TestClient {
-  client = register("ann", "north")
-  set_targets(manager, `{"regions":{"north":1}}`)
-  if status is not :waiting { _ = invite(manager) }
-  if status is :member | :paused { _ = act(client, "accept") }
-  if status is :paused { _ = act(client, "pause", `{}`) }
-  if status is :resting { _ = act(client, "decline") }
-  if status is :withdrawn { _ = act(client, "withdraw") }
-  expect status_of(client) == status.name
-  client
 }
 
 test "on a full disk, a household of any status can leave in either way, on any day"
@@ -1162,50 +999,6 @@ test "a rotation's minimum stay and notice are each from 1 to 36,500 days" with 
   })
 }
 
-// Moves the clock on to that date, and signs root in again.
-fn skip_to(date: Str) -> TestClient {
-  wanted = time.Date.parse(date) else panic("it's a date")
-  today =
-    time.Date.parse(log_in("root").get("/balance").text_at("counted_on")) else panic("so is this")
-  move_clock(day * (wanted.day_number() - today.day_number()))
-  log_in("root")
-}
-
-// These join on 2027-03-31, so each is due to leave on 2029-03-30. The turnover limit is 2. The
-// scene is given root, and the households.
-fn with_cohort(
-  scene: fn(TestClient, List<TestClient>),
-  names: [Str] = ["ann", "bo", "cy", "di", "ed"],
-) {
-  with_server(() => {
-    root = skip_to("2027-03-31")
-    set_policy(root, `{"monthly_turnover_limit":2}`)
-    scene(root, fill_panel(root, names))
-  })
-}
-
-fn preview_rotation(manager: TestClient, max_departures: Int = 2) -> Reply {
-  manager.get("/rotation?max_departures={max_departures}")
-}
-
-fn name_of(manager: TestClient, id: Str) -> Text {
-  listed = json.parse(manager.get("/households").body)
-  for entry in listed.at("households").items() {
-    if entry.at("household").at("id").text() == id { return entry.at("name").text() }
-  }
-
-  panic("the household is listed")
-}
-
-// A rotation's retirements, each as a name and a date.
-fn moves_in(manager: TestClient, reply: Reply) -> List<Text> {
-  List.filled_by(reply.int_at("retirements.size"), i => {
-    name = name_of(manager, reply.text_at("retirements.{i}.household"))
-    leaves_on = reply.text_at("retirements.{i}.leaves_on")
-    "{name} {leaves_on}"
-  })
-}
-
 const usual_moves: List<Text> = ["ed 2029-02-28", "di 2029-02-28", "cy 2029-01-30"]
 
 test "a preview shows the retirements and each month's departures, and saves nothing"
@@ -1244,22 +1037,6 @@ test "a rotation gives the minimum stay and the notice, to the day" with scenari
     set_policy(later, `{"rotation_min_stay_days":701}`)
     expect later.put("/households/{cy}/retirement", `{"leaves_on":"2029-01-01"}`).status() == 204
   })
-}
-
-fn rotate(manager: TestClient, max_departures: Int = 2) -> Reply {
-  manager.post("/rotation", json.object().put("max_departures", max_departures).finish())
-}
-
-// The names of those whose departures have `by_rotation`, in alphabetical order.
-fn leaving_by_rotation(manager: TestClient) -> List<Text> {
-  reply = manager.get("/departures")
-  var names = List<Text>()
-  for i in 0..reply.int_at("departures.size") {
-    if reply.json_at("departures.{i}.by_rotation") == "false" { continue }
-    names.push(name_of(manager, reply.text_at("departures.{i}.member.household")))
-  }
-
-  names.sorted()
 }
 
 test "a rotation saves what its preview showed, and a second one plans nothing" with scenarios {
@@ -1376,15 +1153,6 @@ test "whatever fails, a rotation is saved whole or not at all" with scenarios {
   })
 }
 
-// Returns the names of those whose retirements were canceled.
-fn cancel_rotation(manager: TestClient) -> List<Text> {
-  reply = manager.delete("/rotation")
-  expect reply.status() == 200
-  List.filled_by(reply.int_at("households.size"), i => {
-    name_of(manager, reply.text_at("households.{i}"))
-  })
-}
-
 test "canceling leaves the retirements that have happened, and those planned by hand"
     with scenarios {
   with_cohort((earlier, _) => {
@@ -1419,18 +1187,6 @@ test "data from before rotations opens with the default settings, and none to ca
     expect root.get("/departures").text_at("departures.0.leaves_on") == "2028-06-15"
   })
 }
-
-// Ann joined on 2027-03-31, Bo is waiting for her place, and today is 2027-06-10. The scene is
-// given root, Ann and Bo.
-fn with_ann_and_bo(scene: fn(TestClient, TestClient, TestClient)) {
-  with_server(() => {
-    _ = fill_panel(skip_to("2027-03-31"), ["ann"])
-    root = skip_to("2027-06-10")
-    scene(root, log_in("ann"), register("bo", "north"))
-  })
-}
-
-fn undo(client: TestClient) -> Reply { act(client, "undo-withdrawal") }
 
 // Returns the error of an undo that gets 409 and changes nothing.
 fn refused_undo(client: TestClient) -> Text {
@@ -1780,10 +1536,6 @@ test "an older release's withdrawal can't be taken back, even on its day"
     member.undo_withdrawal(today)
     expect member == ann
   }
-}
-
-fn take_back_offer(manager: TestClient, client: TestClient) -> Reply {
-  manager.delete("/households/{id_of(client)}/offer")
 }
 
 test "a manager takes back offers, and those households wait in line from that day" with scenarios {
