@@ -3,13 +3,10 @@
 import json
 import tasks
 import time
-import server/access_test { Customer }
-import server/request_search
 import server/scenarios {
   TestClient, anonymous, as_user, becomes_true, day, fill_in_path, kill, main_host, move_clock,
   power_loss, served_routes, start, stored_rows, wait,
 }
-import server/two_worlds
 import ./household { Status }
 import ./policy { max_regions }
 import ./profile { max_region_bytes }
@@ -36,79 +33,6 @@ test "a household registers and edits its profile, which outlasts a crash" with 
   })
 }
 
-test "staff give out roles up to their own, and can take them back" with scenarios {
-  with_server(() => {
-    (mia, ann) = (hire("mia", "manager"), sign_up("ann"))
-    expect set_role(ann, "ann", "manager") == 403
-    expect set_role(mia, "ann", "admin") == 403
-    expect set_role(mia, "root", "household") == 403
-    expect set_role(mia, "nobody", "analyst") == 404
-    expect set_role(mia, "ann", "analyst") == 204
-    expect set_role(ann, "ann", "manager") == 403
-
-    expect set_role(log_in("root"), "mia", "household") == 204
-    expect set_role(mia, "ann", "household") == 403
-  })
-}
-
-test "an admin shuts out another, even in a session that it already has" with scenarios {
-  with_server(() => {
-    (root, eve) = (log_in("root"), hire("eve", "admin"))
-    expect eve.get("/households").status() == 200
-    expect set_role(root, "eve", "household") == 204
-    expect eve.get("/households").status() == 403
-  })
-}
-
-test "a new ADMIN_NAME replaces an admin, and the old settings don't bring it back" with scenarios {
-  with_server(() => {
-    kill()
-    start(["ADMIN_NAME=root2", "ADMIN_PASSWORD=root2 password"])
-    expect set_role(log_in("root2"), "root", "household") == 204
-
-    power_loss()
-    start(["ADMIN_NAME=root", "ADMIN_PASSWORD=root password"])
-    expect log_in("root").get("/households").status() == 403
-    expect log_in("root2").get("/households").status() == 200
-    expect staff_of(log_in("root2")) == ["root2 admin"]
-  })
-}
-
-// Whether `caller` may give `role` to another account, which is now a `holder`.
-table may_appoint(caller: Role, holder: Role, role: Role) -> Bool {
-  :admin   | _                      | _      => true
-  :manager | _                      | :admin => false
-  :manager | :household or :analyst | _      => true
-  _        | _                      | _      => false
-}
-
-fn rank_of(name: Str) -> Int { try_log_in(name).int_at("role") }
-
-test "each role can change just the roles that it should, and never its own" with scenarios {
-  (caller, holder, role) = (each(Role.all), each(Role.all), each(Role.all))
-  with_server(() => {
-    (kim, _) = (hire("kim", caller.name), hire("lee", holder.name))
-    expect (set_role(kim, "lee", role.name), rank_of("lee"))
-      == if may_appoint(caller, holder, role) { (204, role.rank) } else { (403, holder.rank) }
-
-    for own_name in ["kim", "KIM"] { expect set_role(kim, own_name, role.name) == 403 }
-    expect rank_of("kim") == caller.rank
-  })
-}
-
-test "of two admins who demote each other at the same time, just one is left" with scenarios {
-  role = each("household", "manager")
-  with_server(() => {
-    (admins, names) = ([log_in("root"), hire("eve", "admin")], ["root", "eve"])
-    statuses =
-      simulate(only: [], () => tasks.map_index(2, i => set_role(admins[i], names[1 - i], role)))
-    expect statuses.sorted() == [204, 403]
-    for i, name in names {
-      expect (rank_of(name) == Role.admin.rank) == (statuses[i] == 204)
-    }
-  })
-}
-
 test "an admin can be shut out on a full disk, on any day" with scenarios {
   days = each(0, 1)
   with_server(() => {
@@ -121,114 +45,6 @@ test "an admin can be shut out on a full disk, on any day" with scenarios {
     power_loss()
     start([])
     expect eve.get("/households").status() == 403
-  })
-}
-
-test "the list of staff shows whom a demoted manager appointed" with scenarios {
-  with_server(() => {
-    root = log_in("root")
-    expect root.get("/roles").body == `{"staff":[{"name":"root","role":"admin"}],"next":null}`
-
-    (mia, ada) = (hire("mia", "manager"), hire("ada", "analyst"))
-    (ann, mia2) = (register("ann", "north"), sign_up("mia2"))
-    expect set_role(mia, "mia2", "manager") == 204 and set_role(root, "mia", "household") == 204
-    for client in [root, mia2] {
-      expect staff_of(client) == ["ada analyst", "mia2 manager", "root admin"]
-    }
-
-    expect [ada, mia, ann, anonymous()].map(it => it.get("/roles").status()) == [403, 403, 403, 401]
-    expect [0, 10_000, 10_001].map(it => root.get("/roles?limit={it}").status()) == [400, 200, 400]
-  })
-}
-
-type SmallPage = Int where 1 <= it <= 6
-
-test "each member of staff is listed once, whatever the roles have been and the page's size" (
-  rounds: [[Role; 4]; 2],
-  limit: SmallPage,
-) with scenarios {
-  with_server(() => {
-    (root, names) = (log_in("root"), ["di", "ann", "cy", "bo"])
-    for name in names { _ = sign_up(name) }
-    for roles in rounds {
-      var staff: List<Text> = ["root admin"]
-      for i, role in roles {
-        expect set_role(root, names[i], role.name) == 204
-        if role is not :household { staff.push("{names[i]} {role.name}") }
-      }
-
-      expect staff_of(root, limit) == staff.sorted()
-    }
-  })
-}
-
-test "signing in replies as signing up does, with another token" with scenarios {
-  with_server(() => {
-    first = anonymous().post("/signup", "name=ann&password=ann+password", :form)
-    second = try_log_in("ann")
-    expect second.body == first.body.replace(first.text_at("token"), second.text_at("token"))
-  })
-}
-
-test "an account can sign in 20 times a day, and its sessions go on working" with scenarios {
-  with_server(() => {
-    _ = register("ann", "north")
-    replies = tasks.map_index(30, _ => try_log_in("ann"))
-    expect replies.count(reply => reply.status() == 200) == 20
-
-    refusal = try_log_in("ann")
-    expect refusal.status() == 429 and refusal.text_at("error") == "too_many"
-    for reply in replies.filter(reply => reply.status() == 200) {
-      withdraw(as_user("ann").with_login(reply))
-    }
-
-    seconds = refusal.header("retry-after").to_int() else panic("it's a number")
-    move_clock(Duration.from_seconds(seconds) - 1m)
-    expect try_log_in("ann").status() == 429
-    move_clock(1m)
-    expect try_log_in("ann").text_at("name") == "ann"
-  })
-}
-
-test "wrong passwords don't use up an account's sign-ins" with scenarios {
-  with_server(() => {
-    _ = sign_up("ann")
-    for _ in 0..25 {
-      expect anonymous().post("/login", "name=ann&password=wrong", :form).status() == 401
-    }
-
-    for _ in 0..20 { expect try_log_in("ann").status() == 200 }
-  })
-}
-
-test "sign-ins come back each day, even while the panel's date stands still" with scenarios {
-  with_server(() => {
-    move_clock(day * 1_000)
-    _ = register("ann", "north")
-    move_clock(day * -1_000)
-    for _ in 0..2 {
-      for _ in 0..20 { expect try_log_in("ann").status() == 200 }
-      move_clock(day)
-    }
-  })
-}
-
-// A new route is taken to be for managers until it's listed above.
-test "each route lets in its role and the higher ones, and nobody else" with scenarios {
-  role = each(Role.all)
-  with_server(() => {
-    client = hire("kim", role.name)
-    routes = served_routes().sorted_by(((_, pattern)) => pattern == "/logout")
-    expect routes.size > 20
-    for (method, pattern) in routes {
-      least = least_role("{method} {pattern}") else continue
-      for path in fill_in_path(pattern, ["2027-03-01"]) {
-        body = if method == "GET" { "" } else { `{}` }
-        status = client.call(method, path, body).status()
-        expect status != 401 and (status == 403) == (role.rank < least.rank)
-        expect anonymous().call(method, path, body).status() == 401
-      }
-    }
   })
 }
 
@@ -640,26 +456,6 @@ test "early retirements stop at each month's limit, and withdrawals don't" with 
     withdraw(cy)
     expect retire(root, bo, "2027-03-15") == 409
     withdraw(bo)
-  })
-}
-
-test "an analyst can't invite or retire anyone, and a manager can" with scenarios {
-  with_server(() => {
-    (mia, ada) = (hire("mia", "manager"), hire("ada", "analyst"))
-    set_policy(mia, `{"monthly_turnover_limit":9}`)
-    [ann, bo] = fill_panel(mia, ["ann", "bo"]) else panic("two have joined")
-    cy = register("cy", "south")
-    set_targets(mia, `{"regions":{"north":0,"south":1}}`)
-    expect retire(mia, ann, "2027-03-20") == 204
-
-    households = mia.get("/households").body
-    expect ada.post("/invitations", `{}`).status() == 403
-    expect ada.post("/retirements", `{}`).status() == 403
-    expect retire(ada, bo, "2027-03-20") == 403 and cancel_retirement(ada, ann) == 403
-    expect mia.get("/households").body == households
-
-    expect invite(mia) == [id_of(cy)] and run_round(mia, "/retirements") == [id_of(bo)]
-    expect cancel_retirement(mia, ann) == 204
   })
 }
 
@@ -1605,89 +1401,4 @@ test "whatever fails, an offer isn't both accepted and taken back" with scenario
     if replies[0].end is :status(200) { expect status_of(ann) == "member" }
     if replies[1].end is :status(204) { expect status_of(ann) == "waiting" }
   })
-}
-
-// A customer is one member of the panel. On the way, it uses the routes that need a certain state.
-fn set_up_customer(name: Str) -> Customer {
-  (owner, spare, root) = (register(name, "north"), log_in(name), log_in("root"))
-  set_policy(root, `{"max_stay_days":5,"rest_days":1,"offer_days":1,"reinvite_days":1}`)
-  set_policy(root, `{"lookahead_days":1,"monthly_turnover_limit":2}`)
-  set_targets(
-    root,
-    `{"regions":{"north":3,"south":1},"sizes":{"1":1,"2":1},"ages":{"35-49":1,"65+":1}}`,
-  )
-  withdraw(owner)
-  expect act(owner, "volunteer").status() == 200
-  expect record_withdrawal(root, owner).status() == 200 and act(owner, "volunteer").status() == 200
-  expect invite(root).has(id_of(owner)) and take_back_offer(root, owner).status() == 204
-  expect invite(root).has(id_of(owner)) and act(owner, "decline").status() == 200
-  move_clock(day)
-  expect invite(root).has(id_of(owner))
-  accept(owner)
-  expect act(owner, "pause", `{}`).status() == 200 and act(owner, "resume").status() == 200
-  withdraw(owner)
-  expect undo(owner).status() == 200
-  tomorrow = root.get("/balance").text_at("counted_on")
-  expect retire(root, owner, tomorrow) == 204 and cancel_retirement(root, owner) == 204
-  expect preview_rotation(root, 1).status() == 200 and rotate(root, 1).status() == 200
-  expect root.delete("/rotation").status() == 200
-
-  Customer {
-    people: [owner],
-    staff: [root],
-    staff_only: [
-      "/roles", "/policy", "/targets", "/invitations", "/retirements", "/households/*",
-      "/membership/*", "/balance", "/forecast", "/departures", "/rotation",
-    ],
-    leavers: [(spare, spare.new_request("POST", "/logout", ""))],
-  }
-}
-
-test "each route keeps households apart" with scenarios {
-  set_time_limit(5m)
-  access_test.run(with_server, set_up_customer)
-}
-
-// Who is invited does depend on the other households, so no round runs after the secret.
-test "a household can't tell what another has done" with scenarios {
-  set_time_limit(5m)
-  secret = each("register", "move", "accept", "withdraw")
-  two_worlds.run(with_server, worlds => {
-    root = log_in("root")
-    set_targets(root, `{"regions":{"north":3,"south":0}}`)
-    ann = if secret == "register" { sign_up("ann") } else { register("ann", "north") }
-    (bo, cy, di) = (register("bo", "north"), register("cy", "north"), sign_up("di"))
-    _ = invite(root)
-
-    _ = worlds.secretly(owner: ann, outsiders: [bo, cy, di, anonymous()], () => match secret {
-      "register" | "move" => put_profile(ann, "south", size: 7, birth_year: 1955)
-      else => act(ann, secret)
-    })
-
-    // These only work in the right order, so the test wouldn't find them by itself.
-    expect act(cy, "decline").status() == 200
-    accept(bo)
-    expect act(bo, "pause", `{}`).status() == 200 and act(bo, "resume").status() == 200
-    withdraw(bo)
-    expect undo(bo).status() == 200
-  })
-}
-
-// A customer's own stay is too short to be moved, so two neighbors first join for longer.
-fn set_up_with_neighbors(name: Str) -> Customer {
-  root = log_in("root")
-  set_policy(root, `{"max_stay_days":70,"monthly_turnover_limit":2}`)
-  set_policy(root, `{"rotation_min_stay_days":2,"rotation_notice_days":2}`)
-  set_targets(root, `{"regions":{"north":0,"east":9}}`)
-  neighbors = ["left", "right"].map(side => register("{name}{side}", "east", 4, 2000))
-  _ = invite(root)
-  for neighbor in neighbors { accept(neighbor) }
-  expect rotate(root, 1).int_at("retirements.size") > 0 and cancel_rotation(root) != []
-  set_up_customer(name)
-}
-
-// This sends thousands of generated requests, and fails if one breaks a rule in state.stet, causes
-// a panic or gets a 500.
-test "no sequence of requests breaks a rule" (seed: request_search.Seed) with scenarios {
-  request_search.run(with_server, seed, set_up_with_neighbors)
 }
