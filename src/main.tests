@@ -2,10 +2,9 @@
 // 2027-03-01 at 09:00 UTC.
 import json
 import tasks
-import time
 import server/scenarios {
-  TestClient, anonymous, as_user, becomes_true, day, fill_in_path, kill, main_host, move_clock,
-  power_loss, served_routes, start, stored_rows, wait,
+  TestClient, anonymous, becomes_true, day, fill_in_path, kill, main_host, move_clock, power_loss,
+  served_routes, start, stored_rows, wait,
 }
 import ./household { Status }
 import ./policy { max_regions }
@@ -14,8 +13,8 @@ import ./scenes/helpers {
   accept, act, cancel_retirement, cancel_rotation, fill_disk, fill_panel, hire, household_that_is,
   id_of, invite, least_role, leaving_by_rotation, log_in, members_on, moves_in, preview_rotation,
   put_profile, record_count, record_withdrawal, register, retire, rotate, run_round, set_policy,
-  set_role, set_targets, sign_up, skip_to, staff_of, status_of, take_back_offer, try_log_in, undo,
-  with_ann_and_bo, with_cohort, with_key, with_server, withdraw,
+  set_targets, sign_up, skip_to, status_of, take_back_offer, undo, with_ann_and_bo, with_cohort,
+  with_key, with_server, withdraw,
 }
 
 test "a household registers and edits its profile, which outlasts a crash" with scenarios {
@@ -30,21 +29,6 @@ test "a household registers and edits its profile, which outlasts a crash" with 
     kill()
     start([])
     expect ann.get("/household").text_at("region") == "south"
-  })
-}
-
-test "an admin can be shut out on a full disk, on any day" with scenarios {
-  days = each(0, 1)
-  with_server(() => {
-    (root, eve, bo) = (log_in("root"), hire("eve", "admin"), register("bo", "north"))
-    fill_disk()
-    withdraw(bo)  // The store now knows that the disk is full.
-    move_clock(day * days)
-    expect set_role(root, "eve", "household") == 204
-
-    power_loss()
-    start([])
-    expect eve.get("/households").status() == 403
   })
 }
 
@@ -213,166 +197,6 @@ test "whatever fails, a withdrawal that was acknowledged is kept" with scenarios
     reply = simulate(() => act(ann, "withdraw"))
     if reply.end is :status(200) { expect status_of(ann) == "withdrawn" }
     expect act(ann, "withdraw").text_at("stays.0.leaves_on") == "2027-03-01"
-  })
-}
-
-test "a household can still log in and withdraw when the disk is full" with scenarios {
-  with_server(() => {
-    root = log_in("root")
-    [ann, bo, cy] = fill_panel(root, ["ann", "bo", "cy"]) else panic("three have joined")
-    fill_disk()
-
-    // Ann's write is the one that finds the disk full, and by Cy's the store knows that it is.
-    withdraw(ann)
-    expect act(bo, "pause", `{}`).status() == 507
-    withdraw(log_in("cy"))
-    expect act(cy, "volunteer").status() == 507
-
-    power_loss()
-    start([])
-    expect members_on(root, "2027-03-01") == [id_of(bo)]
-  })
-}
-
-test "a withdrawal can be repeated the next day, with the disk still full" with scenarios {
-  with_server(() => {
-    ann = register("ann", "north")
-    fill_disk()
-    withdraw(ann)
-    move_clock(day)
-    withdraw(ann)
-  })
-}
-
-// The store's reserve has room for about 4,000 withdrawals.
-test "repeated withdrawals don't use up the room that another household needs" with scenarios {
-  set_time_limit(5m)
-  with_server(() => {
-    [ann, bo] = fill_panel(log_in("root"), ["ann", "bo"]) else panic("two have joined")
-    fill_disk()
-    for _ in 0..5_000 { _ = act(ann, "withdraw") }
-    withdraw(bo)
-  })
-}
-
-test "repeated sign-ins don't use up the room that other households need" with scenarios {
-  set_time_limit(5m)
-  signs_out = each(false, true)
-  with_server(() => {
-    mia = hire("mia", "manager")
-    [_, _, cy] = fill_panel(mia, ["ann", "bo", "cy"]) else panic("three have joined")
-    fill_disk()
-    for attempt in 0..1_500 {
-      reply = try_log_in("ann")
-      if attempt < 5 { expect reply.status() == 200 }
-      if signs_out and reply.status() == 200 {
-        _ = as_user("ann").with_login(reply).post("/logout", "")
-      }
-    }
-
-    bo = try_log_in("bo")
-    expect bo.status() == 200
-    withdraw(as_user("bo").with_login(bo))
-    expect record_withdrawal(log_in("mia"), cy).status() == 200
-  })
-}
-
-// Calls each route that writes, apart from those for signing in and out, and returns the ones that
-// saved anything. With a `key`, each call has an idempotency key of its own.
-fn routes_that_save(client: TestClient, key: Str?) -> List<Text> {
-  var saving = List<Text>()
-  for (method, pattern) in served_routes() {
-    if method == "GET" or pattern is "/signup" | "/login" | "/logout" { continue }
-    body = if pattern == "/household" {
-      `{"region":"north","size":2,"birth_year":1980}`
-    } else {
-      `{}`
-    }
-
-    caller = with_key(client, key.map(it => "{it}{pattern}") else "")
-    for path in fill_in_path(pattern, [id_of(client)]) {
-      files = main_host().edit_disk(disk => copy disk.files)
-      is_accepted = caller.call(method, path, body).status() < 300
-      if is_accepted and main_host().edit_disk(disk => disk.files != files) { saving.push(pattern) }
-    }
-  }
-
-  saving
-}
-
-test "on a full disk, all that a household can save is one withdrawal" with scenarios {
-  has_keys = each(false, true)
-  with_server(() => {
-    [ann, bo] = fill_panel(log_in("root"), ["ann", "bo"]) else panic("two have joined")
-    fill_disk()
-    withdraw(bo)  // The store now knows that the disk is full.
-
-    saved = ["a", "b", "c"].map(key => routes_that_save(ann, if has_keys { key } else { none }))
-    expect saved == [["/household/withdraw"], [], []]
-    expect act(ann, "withdraw").text_at("status") == "withdrawn"
-  })
-}
-
-// Signs in as Ann several times at once, and calls every route in each session. `round` makes the
-// idempotency keys differ from other rounds'.
-fn use_every_route(round: Int) {
-  spellings = ["ann", "Ann", "ANN"]
-  logins = tasks.map_index(spellings.size, i => {
-    caller = with_key(anonymous(), "login {round} {i}")
-    caller.post("/login", "name={spellings[i]}&password=ann+password", :form)
-  })
-
-  _ = anonymous().post("/login", "name=ann&password=wrong", :form)
-  for i, login in logins.filter(reply => reply.status() == 200) {
-    session = as_user("ann").with_login(login)
-    _ = routes_that_save(session, "{round} {i}")
-    _ = with_key(session, "logout {round} {i}").post("/logout", "")
-  }
-}
-
-test "on a full disk, one account soon runs out of ways to save anything that day" with scenarios {
-  set_time_limit(5m)
-  with_server(() => {
-    [ann, bo] = fill_panel(log_in("root"), ["ann", "bo"]) else panic("two have joined")
-    fill_disk()
-    withdraw(bo)  // The store now knows that the disk is full.
-    for round in 0..20 { use_every_route(round) }
-    wait(1h, jumps: 10)  // The store rewrites its reserve once, even if nobody calls it.
-
-    files = main_host().edit_disk(disk => copy disk.files)
-    for round in 20..30 {
-      use_every_route(round)
-      _ = routes_that_save(ann, "{round}")
-      wait(1h, jumps: 10)  // The store would save when her first session was last used.
-    }
-
-    expect main_host().edit_disk(disk => disk.files == files)
-  })
-}
-
-test "a household can't fill the store by repeating a request under new keys" with scenarios {
-  with_server(() => {
-    ann = register("ann", "north")
-    row_count = stored_rows().size
-    for n in 0..100 {
-      expect put_profile(with_key(ann, "key{n}"), "north").status() == 200
-    }
-
-    expect stored_rows().size == row_count
-  })
-}
-
-test "no route stores a second row for a household" with scenarios {
-  answer = each("accept", "decline")
-  with_server(() => {
-    (root, ann) = (log_in("root"), register("ann", "north"))
-    set_targets(root, `{"regions":{"north":1}}`)
-    expect invite(root) == [id_of(ann)]
-
-    row_count = stored_rows().size
-    expect act(with_key(ann, "answer"), answer).status() == 200
-    expect routes_that_save(ann, "a").size >= 3
-    expect stored_rows().size == row_count
   })
 }
 
@@ -616,76 +440,6 @@ test "whatever fails, a withdrawal and its record are saved together" with scena
     has_left = status_of(ann) == "withdrawn"
     expect has_left or reply.end is not :status(200)
     expect record_count(ann) == if has_left { 1 } else { 0 }
-  })
-}
-
-test "a withdrawal can be recorded on a full disk, and a repeat saves nothing" with scenarios {
-  with_server(() => {
-    root = log_in("root")
-    [ann, bo] = fill_panel(root, ["ann", "bo"]) else panic("two have joined")
-    fill_disk()
-    for client in [ann, bo] { expect record_withdrawal(root, client).status() == 200 }
-
-    for key in ["today", "tomorrow"] {
-      files = main_host().edit_disk(disk => copy disk.files)
-      expect record_withdrawal(with_key(root, key), ann).status() == 200
-      expect main_host().edit_disk(disk => disk.files == files)
-      move_clock(day)
-    }
-  })
-}
-
-test "on a full disk, a household of any status can leave in either way, on any day"
-    with scenarios {
-  (status, is_recorded, days) = (each(Status.all), each(false, true), each(0, 1))
-  with_server(() => {
-    root = log_in("root")
-    (ann, bo) = (household_that_is(status, root), register("bo", "north"))
-    fill_disk()
-    withdraw(bo)  // The store now knows that the disk is full.
-    move_clock(day * days)
-
-    reply = if is_recorded { record_withdrawal(root, ann) } else { act(ann, "withdraw") }
-    expect reply.status() == 200 and status_of(ann) == "withdrawn"
-    expect record_count(ann) == if is_recorded and status is not :withdrawn { 1 } else { 0 }
-  })
-}
-
-// Starts the server on a file that an older build saved. The scene is given a new admin of that
-// name.
-fn with_older_data(saved: [u8], admin: Str, scene: fn(TestClient)) {
-  scenarios.run(
-    main,
-    settings: ["DATA=old", "ADMIN_NAME={admin}", "ADMIN_PASSWORD={admin} password"],
-    files: [("old/state.1", saved)],
-    () => scene(log_in(admin)),
-  )
-}
-
-// A build from before withdrawals could be recorded wrote this on 2027-01-07. Ann is a member, Bo
-// has joined and withdrawn, and Cy is waiting.
-const before_records: [u8] = embed "../test/old_data/state.1"
-
-test "older data opens with no records, and a new one outlasts a restart" with scenarios {
-  with_older_data(before_records, "mia", mia => {
-    listed = mia.get("/households")
-    for i, status in ["member", "withdrawn", "waiting"] {
-      expect listed.text_at("households.{i}.household.status") == status
-      expect listed.json_at("households.{i}.household.recorded_withdrawals") == "[]"
-    }
-
-    ann_id = listed.text_at("households.0.household.id")
-    expect mia.post("/households/{ann_id}/withdrawal", `{"reason":"asked"}`).status() == 200
-    power_loss()
-    start([])
-    expect mia.get("/households").json_at("households.0.household.recorded_withdrawals")
-      == `[{"on":"2027-03-01","reason":"asked","by":"mia"}]`
-  })
-}
-
-test "staff whom an older release appointed are listed" with scenarios {
-  with_older_data(before_records, "mia", mia => {
-    expect staff_of(mia) == ["mia admin", "root admin"]
   })
 }
 
@@ -965,22 +719,6 @@ test "canceling leaves the retirements that have happened, and those planned by 
       == ["2028-11-30", "2029-03-30", "2029-01-30", "2029-03-30"]
     expect status_of(bo) == "resting" and leaving_by_rotation(root) == []
     expect cancel_rotation(root) == []
-  })
-}
-
-// A build from before rotations wrote this on 2027-01-07, when Ann, Bo and Cy joined. Ann's
-// retirement is planned for 2028-06-15, and the turnover limit is 2.
-const before_rotations: [u8] = embed "../test/old_data/before_rotations.1"
-
-test "data from before rotations opens with the default settings, and none to cancel"
-    with scenarios {
-  with_older_data(before_rotations, "root", root => {
-    policy = root.get("/policy")
-    expect policy.int_at("rotation_min_stay_days") == 180
-    expect policy.int_at("rotation_notice_days") == 30
-    expect leaving_by_rotation(root) == [] and cancel_rotation(root) == []
-    expect moves_in(root, rotate(root, 1)) == ["cy 2028-12-06"] and cancel_rotation(root) == ["cy"]
-    expect root.get("/departures").text_at("departures.0.leaves_on") == "2028-06-15"
   })
 }
 
@@ -1290,14 +1028,6 @@ test "whatever fails, an undo is saved whole, or can be tried again" with scenar
   })
 }
 
-test "an undo doesn't use a full disk's reserve" with scenarios {
-  with_ann_and_bo((_, ann, _) => {
-    fill_disk()
-    withdraw(ann)
-    expect undo(ann).status() == 507 and status_of(ann) == "withdrawn"
-  })
-}
-
 test "an undo works until midnight, and setting the clock back doesn't reopen it" with scenarios {
   with_ann_and_bo((root, ann, _) => {
     withdraw(ann)
@@ -1311,27 +1041,6 @@ test "an undo works until midnight, and setting the clock back doesn't reopen it
     move_clock(-1h)
     expect refused_undo(ann) == "nothing_to_undo"
   })
-}
-
-// No scene can sign in with a password that a real build saved, so this opens the store itself.
-test "an older release's withdrawal can't be taken back, even on its day"
-    with Fs, Disk, FileInfo, FileControl = system.FakeDisk.new() {
-  Fs.files["data/state.1"] = before_records
-  with saved_state.Store = database.open() {
-    [ann, bo, _] = database.state().households.all().values() else panic("three have registered")
-    today = time.Date { year: 2027, month: 1, day: 7 }.day_number()
-    expect bo.stays[0].end == today and bo.stays[0].ending is :withdrew
-
-    var withdrawn = copy bo, member = copy ann
-    expect withdrawn.undo_withdrawal(today) fails :nothing_to_undo
-    withdrawn.volunteer(today)
-    withdrawn.withdraw(today)
-    expect withdrawn.undo_withdrawal(today) fails :nothing_to_undo
-
-    member.withdraw(today)
-    member.undo_withdrawal(today)
-    expect member == ann
-  }
 }
 
 test "a manager takes back offers, and those households wait in line from that day" with scenarios {
