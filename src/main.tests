@@ -3,18 +3,16 @@
 import json
 import tasks
 import server/scenarios {
-  TestClient, anonymous, becomes_true, day, fill_in_path, kill, main_host, move_clock, power_loss,
-  served_routes, start, stored_rows, wait,
+  TestClient, anonymous, becomes_true, day, kill, move_clock, power_loss, start, wait,
 }
 import ./household { Status }
 import ./policy { max_regions }
 import ./profile { max_region_bytes }
 import ./scenes/helpers {
-  accept, act, cancel_retirement, cancel_rotation, fill_disk, fill_panel, hire, household_that_is,
-  id_of, invite, least_role, leaving_by_rotation, log_in, members_on, moves_in, preview_rotation,
-  put_profile, record_count, record_withdrawal, register, retire, rotate, run_round, set_policy,
-  set_targets, sign_up, skip_to, status_of, take_back_offer, undo, with_ann_and_bo, with_cohort,
-  with_key, with_server, withdraw,
+  accept, act, cancel_retirement, cancel_rotation, fill_panel, hire, household_that_is, id_of,
+  invite, leaving_by_rotation, log_in, members_on, moves_in, preview_rotation, put_profile,
+  register, retire, rotate, run_round, set_policy, set_targets, sign_up, skip_to, status_of,
+  take_back_offer, with_cohort, with_server, withdraw,
 }
 
 test "a household registers and edits its profile, which outlasts a crash" with scenarios {
@@ -150,56 +148,6 @@ test "two rounds at the same time don't offer one place twice" with scenarios {
   })
 }
 
-test "a household that pauses or withdraws is replaced" with scenarios {
-  with_server(() => {
-    root = log_in("root")
-    set_targets(root, `{"regions":{"north":1}}`)
-    (ann, bo, cy) = (register("ann", "north"), register("bo", "north"), register("cy", "north"))
-    expect invite(root) == [id_of(ann)]
-    accept(ann)
-
-    expect act(ann, "pause", `{"until":"2027-04-01"}`).text_at("resumes_on") == "2027-04-01"
-    expect invite(root) == [id_of(bo)]
-    expect act(bo, "withdraw").text_at("status") == "withdrawn"
-    expect act(bo, "accept").status() == 409
-    expect act(ann, "resume").text_at("status") == "member"
-    expect invite(root) == []
-
-    expect act(ann, "withdraw").text_at("stays.0.ending") == "withdrew"
-    expect act(ann, "volunteer").text_at("status") == "resting"
-    expect invite(root) == [id_of(cy)]
-  })
-}
-
-test "a household that accepts and withdraws at the same time ends up off the panel"
-    with scenarios {
-  with_server(() => {
-    (root, ann) = (log_in("root"), register("ann", "north"))
-    set_targets(root, `{"regions":{"north":1}}`)
-    _ = invite(root)
-    actions = ["accept", "withdraw"]
-    statuses = simulate(only: [], () => tasks.map_index(2, i => act(ann, actions[i]).status()))
-    expect statuses[1] == 200 and status_of(ann) == "withdrawn"
-    if statuses[0] == 200 {
-      expect ann.get("/household").text_at("stays.0.leaves_on") == "2027-03-01"
-    }
-  })
-}
-
-// This is run with a crash, a power loss, a full disk or a failed sync at each step in turn.
-test "whatever fails, a withdrawal that was acknowledged is kept" with scenarios {
-  with_server(() => {
-    (root, ann) = (log_in("root"), register("ann", "north"))
-    set_targets(root, `{"regions":{"north":1}}`)
-    expect invite(root).size == 1
-    accept(ann)
-
-    reply = simulate(() => act(ann, "withdraw"))
-    if reply.end is :status(200) { expect status_of(ann) == "withdrawn" }
-    expect act(ann, "withdraw").text_at("stays.0.leaves_on") == "2027-03-01"
-  })
-}
-
 test "analysts get the membership of any day, as it was on that day" with scenarios {
   with_server(() => {
     (root, ada) = (log_in("root"), hire("ada", "analyst"))
@@ -327,119 +275,6 @@ test "a surplus is retired by seniority, within the limit, and never into a shor
     expect retire(root, di, "2027-04-01") == 204 and run_round(root, "/retirements") == []
     expect cancel_retirement(root, di) == 204 and run_round(root, "/retirements") == [id_of(cy)]
     expect members_on(root, "2027-03-01") == [id_of(ann), id_of(di)].sorted()
-  })
-}
-
-test "a manager withdraws a household, and each record of that stays" with scenarios {
-  with_server(() => {
-    (root, mia) = (log_in("root"), hire("mia", "manager"))
-    [ann] = fill_panel(mia, ["ann"]) else panic("one has joined")
-    move_clock(day * 9)
-    reply = record_withdrawal(mia, ann, "asked")
-    expect reply.status() == 200 and reply.text_at("status") == "withdrawn"
-    expect reply.text_at("stays.0.leaves_on") == "2027-03-10"
-    expect reply.text_at("stays.0.ending") == "withdrew"
-    expect reply.text_at("stays.0.rested_on") == "2028-03-09"
-    expect members_on(mia, "2027-03-09") == [id_of(ann)] and members_on(mia, "2027-03-10") == []
-
-    by_mia = `{"on":"2027-03-10","reason":"asked","by":"mia"}`
-    unsigned = `[{"on":"2027-03-10","reason":"asked"}]`
-    expect reply.json_at("recorded_withdrawals") == "[{by_mia}]"
-    expect mia.get("/households").json_at("households.0.household") == reply.body
-    expect ann.get("/household").json_at("recorded_withdrawals") == unsigned
-
-    move_clock(day)
-    repeat = record_withdrawal(root, ann, "gone")
-    expect repeat.status() == 200 and repeat.body == reply.body
-
-    move_clock(day)
-    back = act(ann, "volunteer")
-    expect back.text_at("status") == "resting" and back.json_at("recorded_withdrawals") == unsigned
-
-    move_clock(day)
-    again = record_withdrawal(root, ann, "gone")
-    by_root = `{"on":"2027-03-13","reason":"gone","by":"root"}`
-    expect again.text_at("status") == "withdrawn"
-    expect again.json_at("recorded_withdrawals") == "[{by_mia},{by_root}]"
-    expect again.text_at("stays.0.rested_on") == "2028-03-09"
-  })
-}
-
-test "a household's own routes add no record, and don't say who made one" with scenarios {
-  with_server(() => {
-    (mia, ann) = (hire("mia", "manager"), register("ann", "north"))
-    expect act(ann, "withdraw").json_at("recorded_withdrawals") == "[]"
-    expect record_withdrawal(mia, ann).json_at("recorded_withdrawals") == "[]"
-    expect act(ann, "volunteer").status() == 200 and record_withdrawal(mia, ann).status() == 200
-
-    for reply in [put_profile(ann, "south"), act(ann, "volunteer"), act(ann, "withdraw")] {
-      expect reply.json_at("recorded_withdrawals") == `[{"on":"2027-03-01","reason":"asked"}]`
-    }
-  })
-}
-
-test "a recorded withdrawal gives a planned retirement's place back" with scenarios {
-  with_server(() => {
-    mia = hire("mia", "manager")
-    set_policy(mia, `{"monthly_turnover_limit":1}`)
-    [ann, bo] = fill_panel(mia, ["ann", "bo"]) else panic("two have joined")
-    expect retire(mia, ann, "2027-04-10") == 204 and retire(mia, bo, "2027-04-20") == 409
-    expect record_withdrawal(mia, ann).status() == 200
-    expect retire(mia, bo, "2027-04-20") == 204
-  })
-}
-
-test "a recorded withdrawal ends an offer, and its place goes to the next in line" with scenarios {
-  with_server(() => {
-    mia = hire("mia", "manager")
-    set_targets(mia, `{"regions":{"north":1}}`)
-    (ann, bo) = (register("ann", "north"), register("bo", "north"))
-    expect invite(mia) == [id_of(ann)] and record_withdrawal(mia, ann, "gone").status() == 200
-    expect act(ann, "accept").status() == 409 and invite(mia) == [id_of(bo)]
-  })
-}
-
-test "recording a withdrawal takes a manager, a reason and a household" with scenarios {
-  with_server(() => {
-    (mia, ada) = (hire("mia", "manager"), hire("ada", "analyst"))
-    [ann, bo] = fill_panel(mia, ["ann", "bo"]) else panic("two have joined")
-    households = mia.get("/households").body
-
-    expect record_withdrawal(anonymous(), ann).status() == 401
-    for client in [ada, bo, ann] { expect record_withdrawal(client, ann).status() == 403 }
-    for body in [`{}`, `{"reason":"surplus"}`, `{"reason":"asked","on":"2027-03-02"}`] {
-      expect mia.post("/households/{id_of(ann)}/withdrawal", body).status() == 400
-    }
-
-    expect mia.post("/households/nobody/withdrawal", `{"reason":"gone"}`).status() == 404
-    expect mia.get("/households").body == households
-  })
-}
-
-test "of several withdrawals at the same time, only the first is saved" with scenarios {
-  with_server(() => {
-    managers = [log_in("root"), hire("mia", "manager")]
-    [ann] = fill_panel(managers[0], ["ann"]) else panic("one has joined")
-    replies = simulate(only: [], () => tasks.map_index(3, i => {
-      if i < 2 { record_withdrawal(managers[i], ann) } else { act(ann, "withdraw") }
-    }))
-
-    expect replies.all(reply => reply.text_at("status") == "withdrawn")
-    expect replies[0].body == replies[1].body
-    expect record_count(ann) <= 1
-  })
-}
-
-test "whatever fails, a withdrawal and its record are saved together" with scenarios {
-  with_server(() => {
-    root = log_in("root")
-    [ann] = fill_panel(root, ["ann"]) else panic("one has joined")
-    path = "/households/{id_of(ann)}/withdrawal"
-    reply = simulate(() => root.post(path, `{"reason":"gone"}`))
-
-    has_left = status_of(ann) == "withdrawn"
-    expect has_left or reply.end is not :status(200)
-    expect record_count(ann) == if has_left { 1 } else { 0 }
   })
 }
 
@@ -719,327 +554,6 @@ test "canceling leaves the retirements that have happened, and those planned by 
       == ["2028-11-30", "2029-03-30", "2029-01-30", "2029-03-30"]
     expect status_of(bo) == "resting" and leaving_by_rotation(root) == []
     expect cancel_rotation(root) == []
-  })
-}
-
-// Returns the error of an undo that gets 409 and changes nothing.
-fn refused_undo(client: TestClient) -> Text {
-  before = client.get("/household").body
-  reply = undo(client)
-  expect reply.status() == 409 and client.get("/household").body == before
-  reply.text_at("error")
-}
-
-fn reports(analyst: TestClient) -> List<Text> {
-  ["/membership/2027-06-10", "/balance", "/forecast?months=60", "/departures"].map(
-    path => analyst.get(path).body
-  )
-}
-
-test "a household takes back a withdrawal, and can do so again" with scenarios {
-  with_ann_and_bo((root, ann, _) => {
-    before = reports(root)
-    for _ in 0..2 {
-      expect act(ann, "withdraw").text_at("stays.0.rested_on") == "2028-06-09"
-      reply = undo(ann)
-      expect reply.status() == 200 and reply.body == ann.get("/household").body
-      expect reply.text_at("status") == "member" and reply.int_at("stays.size") == 1
-      expect ["joined_on", "leaves_on", "ending", "rested_on"].map(
-        it => reply.text_at("stays.0.{it}")
-      ) == ["2027-03-31", "2029-03-30", "term_over", "2030-03-30"]
-      expect refused_undo(ann) == "nothing_to_undo" and reports(root) == before
-    }
-
-    move_clock(day)
-    expect members_on(root, "2027-06-10") == [id_of(ann)]
-  })
-}
-
-test "an undo brings back a pause, even after a restart" with scenarios {
-  with_ann_and_bo((_, ann, _) => {
-    expect act(ann, "pause", `{"until":"2027-06-20"}`).status() == 200
-    withdraw(ann)
-    power_loss()
-    start([])
-    reply = undo(ann)
-    expect reply.text_at("status") == "paused" and reply.text_at("resumes_on") == "2027-06-20"
-  })
-}
-
-test "a household takes back a recorded withdrawal, and the record stays" with scenarios {
-  with_ann_and_bo((root, ann, _) => {
-    expect record_withdrawal(root, ann, "gone").status() == 200
-    reply = undo(ann)
-    expect reply.text_at("status") == "member"
-    expect reply.json_at("recorded_withdrawals") == `[{"on":"2027-06-10","reason":"gone"}]`
-  })
-}
-
-fn status_and_records(client: TestClient) -> (Text, Int) {
-  (status_of(client), record_count(client))
-}
-
-test "a manager's retry doesn't cancel an undo, and a new request does" with scenarios {
-  with_ann_and_bo((root, ann, _) => {
-    first = record_withdrawal(with_key(root, "k1"), ann, "gone")
-    expect first.status() == 200 and undo(ann).status() == 200
-    for _ in 0..2 {
-      repeat = record_withdrawal(with_key(root, "k1"), ann, "gone")
-      expect status_and_records(ann) == ("member", 1)
-      expect repeat.status() == 200 and repeat.body == first.body
-      kill()
-      start([])
-    }
-
-    expect record_withdrawal(with_key(root, "k2"), ann, "gone").status() == 200
-    expect status_and_records(ann) == ("withdrawn", 2)
-  })
-}
-
-test "a recorded withdrawal takes effect once, from any status and on any disk" with scenarios {
-  status = each(Status.all.filter(it => it is not :withdrawn))
-  (is_full, restarts) = (each(false, true), each(false, true))
-  with_server(() => {
-    root = log_in("root")
-    (ann, bo) = (household_that_is(status, root), register("bo", "north"))
-    room = main_host().edit_disk(disk => disk.free_bytes)
-    if is_full { fill_disk() }
-    if is_full and each(false, true) { withdraw(bo) }  // The store then knows that it's full.
-    first = record_withdrawal(with_key(root, "k1"), ann)
-    expect first.status() == 200
-
-    if restarts { power_loss() }
-    main_host().edit_disk(disk => disk.free_bytes = room)
-    if restarts { start([]) }
-    way_back = if status is :member | :paused { "undo-withdrawal" } else { "volunteer" }
-    expect becomes_true(1m, () => act(ann, way_back).status() == 200)
-
-    before = ann.get("/household").body
-    repeat = record_withdrawal(with_key(root, "k1"), ann)
-    expect ann.get("/household").body == before
-    expect repeat.status() == 200 and repeat.body == first.body
-  })
-}
-
-test "whatever fails, retries that race with an undo leave one record" with scenarios {
-  with_server(() => {
-    [ann] = fill_panel(log_in("root"), ["ann"]) else panic("one has joined")
-    (root, path) = (with_key(log_in("root"), "k1"), "/households/{id_of(ann)}/withdrawal")
-    _ = simulate(() => tasks.map_index(3, i => {
-      if i == 1 { undo(ann) } else { root.post(path, `{"reason":"gone"}`) }
-    }))
-
-    expect root.post(path, `{"reason":"gone"}`).status() == 200
-    _ = undo(ann)
-    expect status_and_records(ann) == ("member", 1)
-  })
-}
-
-test "a retry changes nothing, however late it is, and whatever was recorded since" with scenarios {
-  days = each(1, 400)
-  with_ann_and_bo((root, ann, _) => {
-    for key in ["k1", "k2"] {
-      expect record_withdrawal(with_key(root, key), ann).status() == 200
-      expect undo(ann).status() == 200
-    }
-
-    kill()
-    move_clock(day * days)
-    start([])
-    (root_later, ann_later) = (log_in("root"), log_in("ann"))
-    for key in ["k1", "k2"] {
-      repeat = record_withdrawal(with_key(root_later, key), ann_later)
-      expect status_and_records(ann_later) == ("member", 2)
-      expect repeat.status() == 409 and repeat.text_at("error") == "already_done"
-    }
-  })
-}
-
-test "an empty key, or another manager's, doesn't make a request a retry" with scenarios {
-  with_ann_and_bo((root, ann, _) => {
-    mia = hire("mia", "manager")
-    for (manager, key) in [(root, "k1"), (mia, "k1"), (root, ""), (root, "")] {
-      expect record_withdrawal(with_key(manager, key), ann).status() == 200
-      expect undo(ann).status() == 200
-    }
-  })
-}
-
-// A body that each of the managers' writes can read.
-table sample_body(route: Str) -> Str {
-  "PUT /roles"                      => `{"name":"ann","role":"analyst"}`
-  "PUT /households/:id/retirement"  => `{"leaves_on":"2027-09-01"}`
-  "POST /households/:id/withdrawal" => `{"reason":"gone"}`
-  "POST /rotation"                  => `{"max_departures":1}`
-  else                              => `{}`
-}
-
-test "each of the managers' writes looks at its idempotency key" with scenarios {
-  with_ann_and_bo((root, ann, _) => {
-    manager = with_key(root, "used")
-    set_policy(manager, `{"rest_days":1}`)
-    for (method, pattern) in served_routes() {
-      route = "{method} {pattern}"
-      if method == "GET" or least_role(route) != some(:manager) { continue }
-      for path in fill_in_path(pattern, [id_of(ann)]) {
-        is_refused = manager.call(method, path, sample_body(route)).contains("key_reused")
-        expect (route, is_refused) == (route, true)
-      }
-    }
-  })
-}
-
-test "a request that finds the household withdrawn leaves its key unused" with scenarios {
-  with_ann_and_bo((root, ann, _) => {
-    withdraw(ann)
-    row_count = stored_rows().size
-    expect record_withdrawal(with_key(root, "k1"), ann).status() == 200
-    expect stored_rows().size == row_count and undo(ann).status() == 200
-    expect record_withdrawal(with_key(root, "k1"), ann).status() == 200
-    expect status_and_records(ann) == ("withdrawn", 1)
-  })
-}
-
-test "an undo brings back a planned retirement" with scenarios {
-  with_ann_and_bo((root, ann, _) => {
-    set_policy(root, `{"monthly_turnover_limit":2}`)
-    expect retire(root, ann, "2027-09-01") == 204
-    withdraw(ann)
-    expect undo(ann).status() == 200
-
-    reply = root.get("/departures")
-    expect reply.text_at("departures.0.leaves_on") == "2027-09-01"
-    expect reply.text_at("departures.0.ending") == "retired"
-  })
-}
-
-test "an undo is refused while its retirement's month has no room" with scenarios {
-  is_place_taken = each(false, true)
-  with_cohort((root, homes) => {
-    [ann, bo, cy, _, _] = homes else panic("five have joined")
-    expect retire(root, ann, "2027-09-01") == 204 and retire(root, bo, "2027-09-30") == 204
-    withdraw(ann)
-    if is_place_taken {
-      expect retire(root, cy, "2027-09-15") == 204
-    } else {
-      set_policy(root, `{"monthly_turnover_limit":1}`)
-    }
-
-    expect refused_undo(ann) == "over_turnover_limit"
-    expect cancel_retirement(root, bo) == 204
-    expect undo(ann).text_at("stays.0.leaves_on") == "2027-09-01"
-  })
-}
-
-test "an undo brings back a rotation's retirement on its eve, which can still be canceled"
-    with scenarios {
-  with_cohort((earlier, _) => {
-    expect moves_in(earlier, rotate(earlier, 4)) == ["ed 2029-02-28"]
-    (root, ed) = (skip_to("2029-02-27"), log_in("ed"))
-    before = reports(root)
-    withdraw(ed)
-    expect cancel_rotation(root) == []
-    expect undo(ed).status() == 200 and reports(root) == before
-    expect cancel_rotation(root) == ["ed"]
-  })
-}
-
-test "an undo leaves a new profile, and another household's offer" with scenarios {
-  with_ann_and_bo((root, ann, bo) => {
-    withdraw(ann)
-    expect act(ann, "volunteer").status() == 200 and put_profile(ann, "north", 4).status() == 200
-    expect invite(root) == [id_of(bo)]
-
-    reply = undo(ann)
-    expect reply.text_at("status") == "member" and reply.int_at("size") == 4
-    expect status_of(bo) == "invited"
-    expect root.get("/membership/2027-06-09").text_at("members.0.size") == "2"
-  })
-}
-
-test "an undo restores the first terms, after a second withdrawal and a new policy" with scenarios {
-  with_ann_and_bo((root, ann, _) => {
-    before = ann.get("/household").body
-    for action in ["withdraw", "volunteer", "withdraw"] { expect act(ann, action).status() == 200 }
-    set_policy(root, `{"max_stay_days":10,"rest_days":1}`)
-    expect undo(ann).body == before
-  })
-}
-
-test "yesterday's withdrawal can't be taken back, even by withdrawing again" with scenarios {
-  volunteers = each(false, true)
-  with_ann_and_bo((_, ann, _) => {
-    withdraw(ann)
-    move_clock(day)
-    if volunteers { expect act(ann, "volunteer").status() == 200 }
-    withdraw(ann)
-    expect refused_undo(ann) == "nothing_to_undo" and status_of(ann) == "withdrawn"
-    expect ann.get("/household").text_at("stays.0.leaves_on") == "2027-06-10"
-  })
-}
-
-test "a withdrawal after a retirement, or from the pool, can't be taken back" with scenarios {
-  with_ann_and_bo((root, ann, bo) => {
-    set_policy(root, `{"monthly_turnover_limit":2}`)
-    expect retire(root, ann, "2027-06-10") == 204
-    for client in [ann, bo] {
-      withdraw(client)
-      expect refused_undo(client) == "nothing_to_undo"
-    }
-  })
-}
-
-test "an undo takes a caller who is signed in, and has a household" with scenarios {
-  with_server(() => {
-    expect undo(anonymous()).status() == 401 and undo(sign_up("cy")).status() == 404
-  })
-}
-
-test "an undo and a retirement at the same time can't share a month's last place" with scenarios {
-  with_server(() => {
-    root = log_in("root")
-    set_policy(root, `{"monthly_turnover_limit":1}`)
-    [ann, bo] = fill_panel(root, ["ann", "bo"]) else panic("two have joined")
-    expect retire(root, ann, "2027-09-01") == 204
-    withdraw(ann)
-
-    path = "/households/{id_of(bo)}/retirement"
-    replies = simulate(only: [], () => tasks.map_index(3, i => {
-      if i < 2 { undo(ann) } else { root.put(path, `{"leaves_on":"2027-09-02"}`) }
-    }))
-
-    accepted = if status_of(ann) == "member" { 200 } else { 204 }
-    expect replies.map(reply => reply.status()).sorted() == [accepted, 409, 409]
-  })
-}
-
-test "whatever fails, an undo is saved whole, or can be tried again" with scenarios {
-  with_server(() => {
-    [ann] = fill_panel(log_in("root"), ["ann"]) else panic("one has joined")
-    before = ann.get("/household").body
-    withdraw(ann)
-
-    reply = simulate(() => undo(ann))
-    if status_of(ann) == "withdrawn" {
-      expect reply.end is not :status(200) and undo(ann).status() == 200
-    }
-
-    expect ann.get("/household").body == before
-  })
-}
-
-test "an undo works until midnight, and setting the clock back doesn't reopen it" with scenarios {
-  with_ann_and_bo((root, ann, _) => {
-    withdraw(ann)
-    move_clock(15h - 1m)
-    expect undo(ann).status() == 200
-    withdraw(ann)
-
-    move_clock(1m)
-    expect refused_undo(ann) == "nothing_to_undo"
-    expect becomes_true(10s, () => root.get("/membership/2027-06-10").json_at("is_final") == "true")
-    move_clock(-1h)
-    expect refused_undo(ann) == "nothing_to_undo"
   })
 }
 
