@@ -1,0 +1,28 @@
+// Registering a household, and changing its profile.
+import server/scenarios { kill, start }
+import ./helpers { log_in, put_profile, register, set_targets, sign_up, with_server }
+
+test "a household registers and edits its profile, which outlasts a crash" with scenarios {
+  with_server(() => {
+    ann = sign_up("ann")
+    expect ann.get("/household").status() == 404
+    expect put_profile(ann, "north", size: 0).status() == 400
+    expect put_profile(ann, "north", birth_year: 2010).text_at("error") == "bad_age"
+    expect put_profile(ann, "north", birth_year: 2009).status() == 201
+    expect put_profile(ann, "south").status() == 200
+
+    kill()
+    start([])
+    expect ann.get("/household").text_at("region") == "south"
+  })
+}
+
+test "a household can only move to a region that's listed" with scenarios {
+  with_server(() => {
+    ann = register("ann", "north")
+    set_targets(log_in("root"), `{"regions":{"west":0}}`)
+    expect ann.get("/regions").json_at("regions") == `["west"]`
+    expect put_profile(ann, "south").text_at("error") == "bad_region"
+    expect put_profile(ann, "north", size: 3).status() == 200
+  })
+}
