@@ -257,6 +257,15 @@ pub fn household_that_is(status: Status, manager: TestClient) -> TestClient {
   client
 }
 
+// The north has a target of 1, and the south of 0. The scene is given root.
+pub fn with_one_place(scene: fn(TestClient)) {
+  with_server(() => {
+    root = log_in("root")
+    set_targets(root, `{"regions":{"north":1,"south":0}}`)
+    scene(root)
+  })
+}
+
 // Ann joined on 2027-03-31, Bo is waiting for her place, and today is 2027-06-10. The scene is
 // given root, Ann and Bo.
 pub fn with_ann_and_bo(scene: fn(TestClient, TestClient, TestClient)) {

@@ -3,8 +3,8 @@ import tasks
 import server/scenarios { anonymous, becomes_true, day, kill, move_clock, start, wait }
 import /src/household { Status }
 import ./helpers {
-  accept, act, hire, household_that_is, id_of, invite, log_in, register, set_policy, set_targets,
-  status_of, take_back_offer, with_server,
+  accept, act, hire, household_that_is, id_of, invite, log_in, put_profile, register, set_policy,
+  set_targets, skip_to, status_of, take_back_offer, with_one_place, with_server, withdraw,
 }
 
 // ## Rounds
@@ -94,6 +94,36 @@ test "the panel rotates by itself, even across a restart" with scenarios {
     move_clock(day * 2)
     start([])
     expect becomes_true(10s, () => status_of(bo) == "invited") and status_of(ann) == "resting"
+  })
+}
+
+// ## An open offer
+
+test "an offer stands if its household moves, and the place that it left is offered again"
+    with scenarios {
+  with_one_place(root => {
+    (ann, bo) = (register("ann", "north"), register("bo", "north"))
+    expect invite(root) == [id_of(ann)]
+    expect put_profile(ann, "south").text_at("status") == "invited"
+    expect invite(root) == [id_of(bo)]
+    for client in [ann, bo] { expect act(client, "accept").text_at("status") == "member" }
+  })
+}
+
+test "withdrawing from an offer counts as letting it lapse" with scenarios {
+  with_one_place(root => {
+    ann = register("ann", "north")
+    expect invite(root) == [id_of(ann)]
+    move_clock(day)
+    withdraw(ann)
+    expect act(ann, "volunteer").text_at("status") == "resting"
+    refusal = act(ann, "accept")
+    expect refusal.status() == 409 and refusal.text_at("error") == "no_offer"
+
+    _ = skip_to("2027-04-14")
+    expect status_of(log_in("ann")) == "resting"
+    move_clock(day)
+    expect status_of(log_in("ann")) == "waiting"
   })
 }
 

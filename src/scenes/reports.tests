@@ -2,7 +2,7 @@
 import server/scenarios { TestClient, becomes_true, day, move_clock }
 import ./helpers {
   accept, act, fill_panel, hire, id_of, invite, log_in, members_on, put_profile, register, retire,
-  set_policy, set_targets, skip_to, with_server, withdraw,
+  set_policy, set_targets, skip_to, with_one_place, with_server, withdraw,
 }
 
 fn first_month(analyst: TestClient) -> Text { analyst.get("/forecast").json_at("months.0") }
@@ -100,6 +100,22 @@ test "the forecast has each month's departures, and the shortfall that they leav
     soon = ada.get("/departures?through=2027-03-31")
     expect soon.int_at("departures.size") == 1 and soon.text_at("departures.0.ending") == "retired"
     expect soon.text_at("departures.0.member.household") == id_of(ann)
+  })
+}
+
+test "the forecast has 12 months, unless it's asked for another number from 1 to 60"
+    with scenarios {
+  with_one_place(root => {
+    for (query, count, last) in [("", 12, "2028-02"), ("?months=60", 60, "2032-02")] {
+      reply = root.get("/forecast{query}")
+      expect reply.int_at("months.size") == count
+        and reply.text_at("months.{count - 1}.month") == last
+      for i in 0..count {
+        expect reply.int_at("months.{i}.members") == 0 and reply.int_at("months.{i}.shortfall") == 1
+      }
+    }
+
+    for months in [0, 61] { expect root.get("/forecast?months={months}").status() == 400 }
   })
 }
 

@@ -3,7 +3,9 @@ import json
 import server/scenarios
 import /src/policy { max_regions }
 import /src/profile { max_region_bytes }
-import ./helpers { hire, log_in, set_policy, set_targets, with_server }
+import ./helpers {
+  fill_panel, hire, log_in, put_profile, set_policy, set_targets, sign_up, status_of, with_server,
+}
 
 test "managers set the policy and the targets, and analysts only read them" with scenarios {
   with_server(() => {
@@ -21,6 +23,22 @@ test "managers set the policy and the targets, and analysts only read them" with
     expect mia.put("/targets", `{"regions":{"west":-1}}`).status() == 400
     expect ada.put("/targets", `{}`).status() == 403
     expect ada.get("/targets").body == targets
+  })
+}
+
+test "new targets replace all of the old ones, and a dropped region keeps its members"
+    with scenarios {
+  with_server(() => {
+    root = log_in("root")
+    [ann] = fill_panel(root, ["ann"]) else panic("one has joined")
+    set_targets(root, `{"sizes":{"2":1}}`)
+    expect ann.get("/regions").json_at("regions") == "[]"
+    refusal = put_profile(sign_up("bo"), "north")
+    expect refusal.status() == 400 and refusal.text_at("error") == "bad_region"
+
+    expect status_of(ann) == "member"
+    expect root.get("/balance").json_at("regions.north")
+      == `{"target":0,"members":1,"offers":0,"shortfall":0}`
   })
 }
 

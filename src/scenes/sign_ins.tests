@@ -1,7 +1,7 @@
 // Signing up, in and out.
 import tasks
-import server/scenarios { anonymous, as_user, day, move_clock }
-import ./helpers { register, sign_up, try_log_in, with_server, withdraw }
+import server/scenarios { TestClient, anonymous, as_user, day, move_clock }
+import ./helpers { log_in, register, sign_up, try_log_in, with_one_place, with_server, withdraw }
 
 test "signing in replies as signing up does, with another token" with scenarios {
   with_server(() => {
@@ -11,7 +11,22 @@ test "signing in replies as signing up does, with another token" with scenarios 
   })
 }
 
-test "an account can sign in 20 times a day, and its sessions go on working" with scenarios {
+fn statuses_of(sessions: [TestClient]) -> List<Int> {
+  sessions.map(session => session.get("/regions").status())
+}
+
+test "a 21st session ends the least recently used, and signing out ends just one" with scenarios {
+  with_one_place(_ => {
+    first = sign_up("ann")
+    later = List.filled_by(20, _ => log_in("ann"))
+    expect statuses_of([first]) == [401] and statuses_of(later) == List.filled(20, 200)
+
+    _ = later[19].post("/logout", "")
+    expect statuses_of(later) == List.filled(19, 200) + [401]
+  })
+}
+
+test "an account can sign in 20 times a day, and being refused ends no session" with scenarios {
   with_server(() => {
     _ = register("ann", "north")
     replies = tasks.map_index(30, _ => try_log_in("ann"))

@@ -3,7 +3,8 @@ import tasks
 import server/scenarios { anonymous, day, move_clock }
 import ./helpers {
   accept, act, fill_panel, hire, id_of, invite, log_in, members_on, put_profile, record_count,
-  record_withdrawal, register, retire, set_policy, set_targets, status_of, with_server,
+  record_withdrawal, register, retire, set_policy, set_targets, status_of, take_back_offer,
+  with_one_place, with_server,
 }
 
 // ## A household's own
@@ -105,6 +106,19 @@ test "a household's own routes add no record, and don't say who made one" with s
     for reply in [put_profile(ann, "south"), act(ann, "volunteer"), act(ann, "withdraw")] {
       expect reply.json_at("recorded_withdrawals") == `[{"on":"2027-03-01","reason":"asked"}]`
     }
+  })
+}
+
+test "a manager can take back its own household's offer, and record its withdrawal" with scenarios {
+  with_one_place(root => {
+    mia = hire("mia", "manager")
+    expect put_profile(mia, "north").status() == 201 and invite(root) == [id_of(mia)]
+    expect take_back_offer(mia, mia).status() == 204 and status_of(mia) == "waiting"
+
+    expect record_withdrawal(mia, mia, "asked").json_at("recorded_withdrawals")
+      == `[{"on":"2027-03-01","reason":"asked","by":"mia"}]`
+    expect mia.get("/household").json_at("recorded_withdrawals")
+      == `[{"on":"2027-03-01","reason":"asked"}]`
   })
 }
 
