@@ -30,16 +30,16 @@ test "each role can change just the roles that it should, and never its own" wit
   })
 }
 
-test "staff give out roles up to their own, and can take them back" with scenarios {
+test "a role can't be given to a name that no account has" with scenarios {
   with_server(() => {
-    (mia, ann) = (hire("mia", "manager"), sign_up("ann"))
-    expect set_role(ann, "ann", "manager") == 403
-    expect set_role(mia, "ann", "admin") == 403
-    expect set_role(mia, "root", "household") == 403
-    expect set_role(mia, "nobody", "analyst") == 404
-    expect set_role(mia, "ann", "analyst") == 204
-    expect set_role(ann, "ann", "manager") == 403
+    expect set_role(hire("mia", "manager"), "nobody", "analyst") == 404
+  })
+}
 
+test "a manager can't demote the first admin, and once demoted can change no role" with scenarios {
+  with_server(() => {
+    (mia, _) = (hire("mia", "manager"), hire("ann", "analyst"))
+    expect set_role(mia, "root", "household") == 403
     expect set_role(log_in("root"), "mia", "household") == 204
     expect set_role(mia, "ann", "household") == 403
   })

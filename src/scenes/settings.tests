@@ -42,13 +42,6 @@ test "new targets replace all of the old ones, and a dropped region keeps its me
   })
 }
 
-test "a manager can set targets for 1,000 regions with long names" with scenarios {
-  with_server(() => {
-    regions = Map.of_pairs(List.filled_by(1_000, n => (n.zero_pad(64), 1_000_000)))
-    set_targets(log_in("root"), "\{\"regions\":{json.encode(regions)}}")
-  })
-}
-
 // Every byte of every name is escaped, and each region is on an indented line of its own.
 test "the largest targets are accepted in their longest spelling" with scenarios {
   with_server(() => {
