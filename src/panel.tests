@@ -1,6 +1,5 @@
 // Compares the panel with a plain model, which is written from the spec and lives a day at a time.
 // The model keeps no history: it counts days down, and notes who was a member as each day ends.
-import tasks
 import time
 import ./forecast
 import ./household { Household, RecordedWithdrawal }
@@ -485,41 +484,5 @@ test "the rounds after an offer is taken back agree with the model" (
   compare(kinds, [3; 6], opening + steps)
 }
 
-// Each of these 200 members has edited its profile every day, and is due to be retired. Together,
-// their histories take several megabytes.
-fn panel_with_long_histories(today: Day) -> State {
-  var state = State()
-  state.policy.monthly_turnover_limit = 200
-  for number in 0..200 {
-    var home = Household(0, number, Profile { region: "north", size: 1, birth_year: 1940 })
-    home.invite(0, state.policy)
-    home.accept(0, state.policy)
-    for day in 1..=today {
-      home.set_profile(day, Profile { ..home.profile, size: 1 + day % 2 })
-    }
-
-    home.plan_retirement(today, today + 1)
-    state.households.insert("{number}", home)
-  }
-
-  state
-}
-
-const one_megabyte = tasks.Limits { memory: 1 << 20 }
-
-test "the forecast doesn't hold the members' histories in memory" {
-  state = panel_with_long_histories(400)
-  months = tasks.isolated(limits: one_megabyte, () => forecast.by_month(state, 400, 12))
-  expect months[0].early_retirements == 200
-}
-
-test "no read of the whole panel holds the members' histories in memory" {
-  work = each("turnover limit", "forecast", "line", "balance")
-  state = panel_with_long_histories(400)
-  expect tasks.isolated(limits: one_megabyte, () => match work {
-    "turnover limit" => state.fits_turnover_limit(400)
-    "forecast" => forecast.by_month(state, 400, 60).size == 60
-    "line" => line_up(state, 1_000, 1_000).size == 200
-    else => balance(state, 400).members_only.of(:region("north")) == -200
-  })
-}
+// Lets memory.tests line up the pool without running a round.
+pub fn line_size(state: State, today: Day) -> Int { line_up(state, today, today).size }

@@ -1,7 +1,6 @@
 // Compares rotations with a plain model, which is written from the ticket. It has its own record of
 // each stay, and counts everything again for each move.
 import random
-import tasks
 import ./household { Household }
 import ./policy { Policy }
 import ./profile { Profile }
@@ -200,23 +199,4 @@ test "rotating and canceling agree with a plain model" (seed: u32) { _ = compare
 
 test "the model's panels are crowded enough to move many members" {
   expect List.filled_by(300, seed => compare(u32(seed))).sum() > 1_000
-}
-
-test "a rotation doesn't hold the members' histories in memory" {
-  var state = State()
-  state.policy.monthly_turnover_limit = 100
-  for who in 0..200 {
-    var home = Household(0, who, Profile { region: "north", size: 1, birth_year: 1940 })
-    home.invite(0, state.policy)
-    home.accept(0, state.policy)
-    for day in 1..=400 {
-      home.set_profile(day, Profile { ..home.profile, size: 1 + day % 2 })
-    }
-
-    state.households.insert("{who}", home)
-  }
-
-  planned =
-    tasks.isolated(limits: tasks.Limits { memory: 1 << 20 }, () => plan(state, 400, 100, 200))
-  expect planned.retirements.size == 100
 }
