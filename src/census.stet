@@ -5,12 +5,12 @@ import ./household { Household }
 import ./losses { Groups }
 import ./policy { Policy }
 import ./profile { Group, Traits }
-import ./spreading { Member, count_in }
+import ./spreading { MovableMember, count_in }
 import ./state { State }
 import ./stay { Stay }
 
 // A member that a rotation may move.
-pub data Candidate { id: Text, seniority: (Day, Int), leaves_on: Day, member: Member }
+pub data Candidate { id: Text, seniority: (Day, Int), leaves_on: Day, member: MovableMember }
 
 pub data Census {
   group_sizes: List<Int>,
@@ -62,7 +62,7 @@ pub fn Census.new(state: State, today: Day) -> Census {
       id: row.key(),
       seniority: (stay.start, household.number),
       leaves_on: stay.end,
-      member: Member { month: months_ahead(today, stay.end), earliest_month, groups },
+      member: MovableMember { month: months_ahead(today, stay.end), earliest_month, groups },
     })
   }
 

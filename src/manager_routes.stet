@@ -28,10 +28,10 @@ data Wanted is http.Query { status: Status?, cursor: Text = "", limit: PageSize 
 
 // `name` is that of the household's account.
 data Listed { name: Text, household: HouseholdView }
-data Households { households: List<Listed>, next: Text? }
-Households is Json { writes_null = true }
+data HouseholdList { households: List<Listed>, next: Text? }
+HouseholdList is Json { writes_null = true }
 
-fn list_households(_: Manager, request: Request, wanted: Wanted) -> Households {
+fn list_households(_: Manager, request: Request, wanted: Wanted) -> HouseholdList {
   now = Clock.now()
   page = database.read(request, state => {
     today = state.today(now)
@@ -47,7 +47,7 @@ fn list_households(_: Manager, request: Request, wanted: Wanted) -> Households {
     Listed { name: account.name, household }
   })
 
-  Households { households, next: page.next }
+  HouseholdList { households, next: page.next }
 }
 
 data Round is Json { limit: RoundSize = panel.max_round }
@@ -77,9 +77,14 @@ fn retire_surplus(caller: Manager, request: Request, round: Round) -> Response {
   })
 }
 
-data Retirement is Json { leaves_on: time.Date }
+data NewRetirement is Json { leaves_on: time.Date }
 
-fn plan_retirement(caller: Manager, request: Request, id: Str, retirement: Retirement) -> Response {
+fn plan_retirement(
+  caller: Manager,
+  request: Request,
+  id: Str,
+  retirement: NewRetirement,
+) -> Response {
   database.write(request, caller, (state, tx) => {
     turnover.plan(edit state, id, state.today(tx.now), retirement.leaves_on.day_number())
     http.empty(204)

@@ -93,8 +93,8 @@ pub fn invite(edit state: State, today: Day, limit: Size) -> List<Text> {
       }
     }
 
-    var household = state.households.get(id) else panic("a candidate is a household")
-    household.invite(today, state.policy) catch _ { panic("a candidate is eligible") }
+    var household = state.households.get(id) else panic("the line only has stored households")
+    household.invite(today, state.policy) catch _ { panic("everyone in line is eligible") }
     state.households.put(id, household)
   }
 
@@ -108,23 +108,23 @@ fn choose_households(state: State, today: Day, limit: Size) -> List<Text> {
   if with_offers.shortfall() == 0 { return [] }
 
   line = line_up(state, today, counted_on)
-  pool = line.map(candidate => copy candidate.traits)
+  pool = line.map(waiting => copy waiting.traits)
   chosen = selection.choose(with_offers, pool, limit)
   ids = chosen.map(at => copy line[at].id)
   proof picks_are_fair(state, today, limit, with_offers, line, pool, chosen, ids)
   ids
 }
 
-data Candidate { id: Text, place_in_line: (Int, Int), traits: Traits }
+data WaitingHousehold { id: Text, place_in_line: (Int, Int), traits: Traits }
 
-fn line_up(state: State, today: Day, counted_on: Day) -> List<Candidate> {
+fn line_up(state: State, today: Day, counted_on: Day) -> List<WaitingHousehold> {
   claim is_whole_line(line: result, state, today, counted_on)
 
   year = calendar.date_of(counted_on).year
-  var line = List<Candidate>()
+  var line = List<WaitingHousehold>()
   for row in state.households.all() {
-    invariant every candidate in line {
-      is_candidate(candidate, state, today, counted_on) and not _rest.rows_left().has(candidate.id)
+    invariant every waiting in line {
+      describes_its_row(waiting, state, today, counted_on) and not _rest.rows_left().has(waiting.id)
     }
 
     invariant every id: Text {
@@ -137,7 +137,7 @@ fn line_up(state: State, today: Day, counted_on: Day) -> List<Candidate> {
 
     household = row.value()
     if household.is_eligible(today) {
-      line.push(Candidate {
+      line.push(WaitingHousehold {
         id: row.key(),
         place_in_line: household.place_in_line(),
         traits: household.profile.traits_in(year),
@@ -145,7 +145,7 @@ fn line_up(state: State, today: Day, counted_on: Day) -> List<Candidate> {
     }
   }
 
-  line.sort_by(candidate => candidate.place_in_line)
+  line.sort_by(waiting => waiting.place_in_line)
   line
 }
 
@@ -233,8 +233,8 @@ spec fn is_invited(row: Household?, old_row: Household?, today: Day) -> Bool {
 }
 
 // It has each eligible household once and in order, and nobody else.
-spec fn is_whole_line(line: [Candidate], state: State, today: Day, counted_on: Day) -> Bool {
-  every candidate in line { is_candidate(candidate, state, today, counted_on) }
+spec fn is_whole_line(line: [WaitingHousehold], state: State, today: Day, counted_on: Day) -> Bool {
+  every waiting in line { describes_its_row(waiting, state, today, counted_on) }
     and every id: Text {
       not is_waiting(state, today, id) or line.any(it => it.id == id)
     }
@@ -245,11 +245,16 @@ spec fn is_whole_line(line: [Candidate], state: State, today: Day, counted_on: D
     }
 }
 
-spec fn is_candidate(candidate: Candidate, state: State, today: Day, counted_on: Day) -> Bool {
-  state.households.row(candidate.id) is some(household)
+spec fn describes_its_row(
+  waiting: WaitingHousehold,
+  state: State,
+  today: Day,
+  counted_on: Day,
+) -> Bool {
+  state.households.row(waiting.id) is some(household)
     and household.is_eligible(today)
-    and candidate.place_in_line == household.place_in_line()
-    and candidate.traits == traits_on(household, counted_on)
+    and waiting.place_in_line == household.place_in_line()
+    and waiting.traits == traits_on(household, counted_on)
 }
 
 spec fn is_waiting(state: State, today: Day, id: Str) -> Bool {

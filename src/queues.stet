@@ -4,7 +4,7 @@ part of spreading
 
 type Queues = Map<Groups, List<Int>>
 
-fn queue_up(members: [Member], month: Int) -> Queues {
+fn queue_up(members: [MovableMember], month: Int) -> Queues {
   claim are_in_order(result, members)
   claim every at, member in members { is_queued(result, member, at) == (member.month == month) }
 
@@ -22,7 +22,7 @@ fn queue_up(members: [Member], month: Int) -> Queues {
 }
 
 // Months are filled from the latest back, so the members that are dropped won't be needed.
-fn drop_all_unmovable(edit queues: Queues, members: [Member], to: Int) {
+fn drop_all_unmovable(edit queues: Queues, members: [MovableMember], to: Int) {
   proved require are_in_order(queues, members)
 
   claim are_in_order(queues, members) and are_ready(queues, members, to)
@@ -34,7 +34,7 @@ fn drop_all_unmovable(edit queues: Queues, members: [Member], to: Int) {
 }
 
 // Leaves the queue empty, or ending with a member that can move to the month `to`.
-fn drop_unmovable(edit queue: List<Int>, members: [Member], to: Int) {
+fn drop_unmovable(edit queue: List<Int>, members: [MovableMember], to: Int) {
   claim queue.is_prefix_of(old queue)
   claim queue.last() is not some(at) or can_move(members, at, to)
   claim every at: Int {
@@ -45,7 +45,7 @@ fn drop_unmovable(edit queue: List<Int>, members: [Member], to: Int) {
 }
 
 // Removes the member with the lowest score.
-fn take_best(edit queues: Queues, members: [Member], to: Int, losses: Losses) -> Int? {
+fn take_best(edit queues: Queues, members: [MovableMember], to: Int, losses: Losses) -> Int? {
   proved require are_in_order(queues, members) and are_ready(queues, members, to)
 
   claim are_in_order(queues, members) and are_ready(queues, members, to)
@@ -88,12 +88,12 @@ fn find_best(queues: Queues, losses: Losses) -> Choice? {
   best
 }
 
-spec fn is_queued(queues: Queues, member: Member, at: Int) -> Bool {
+spec fn is_queued(queues: Queues, member: MovableMember, at: Int) -> Bool {
   queues.get(member.groups) is some(queue) and queue.has(at)
 }
 
 // Each queue only has members with its groups, in the order of their positions.
-spec fn are_in_order(queues: Queues, members: [Member]) -> Bool {
+spec fn are_in_order(queues: Queues, members: [MovableMember]) -> Bool {
   every groups, queue in queues {
     every at in queue { 0 <= at < members.size and members[at].groups == groups }
       and every j in 0..queue.size {
@@ -103,10 +103,10 @@ spec fn are_in_order(queues: Queues, members: [Member]) -> Bool {
 }
 
 // The last member of each queue can move to the month `to`.
-spec fn are_ready(queues: Queues, members: [Member], to: Int) -> Bool {
+spec fn are_ready(queues: Queues, members: [MovableMember], to: Int) -> Bool {
   every _, queue in queues { queue.last() is not some(at) or can_move(members, at, to) }
 }
 
-spec fn can_move(members: [Member], at: Int, to: Int) -> Bool {
+spec fn can_move(members: [MovableMember], at: Int, to: Int) -> Bool {
   0 <= at < members.size and members[at].earliest_month <= to
 }

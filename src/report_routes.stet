@@ -21,16 +21,16 @@ pub fn add_routes(edit router: http.Router<Text>) {
   router.read("GET /departures", departures)
 }
 
-data Member { household: Text, region: Text, size: SizeBand, age: AgeBand }
+data MemberView { household: Text, region: Text, size: SizeBand, age: AgeBand }
 
-fn member_on(day: Day, id: Str, household: Household) -> Member {
+fn member_on(day: Day, id: Str, household: Household) -> MemberView {
   Traits { region, size, age } = household.profile_on(day).traits_in(date_of(day).year)
-  Member { household: id, region, size, age }
+  MemberView { household: id, region, size, age }
 }
 
 // A day is final once a change has been saved on a later one, as the hourly round's is at midnight.
 // The clock alone wouldn't do, since it can be set back, and a change may still be on its way.
-data Membership { date: Date, is_final: Bool, members: List<Member>, next: Text? }
+data Membership { date: Date, is_final: Bool, members: List<MemberView>, next: Text? }
 Membership is Json { writes_null = true }
 
 fn membership(_: Analyst, request: Request, date: Date, wanted: Page) -> Membership {
@@ -46,7 +46,7 @@ fn membership(_: Analyst, request: Request, date: Date, wanted: Page) -> Members
 
 data GroupBalance { target: Int, members: Int, offers: Int, shortfall: Int }
 
-data Balance is Json {
+data BalanceReport is Json {
   counted_on: Date,
   shortfall: Int,
   regions: Map<Text, GroupBalance> = Map(),
@@ -55,12 +55,16 @@ data Balance is Json {
 }
 
 // The counts that the next round of invitations will start from.
-fn balance(_: Analyst, request: Request) -> Balance {
+fn balance(_: Analyst, request: Request) -> BalanceReport {
   now = Clock.now()
   database.read(request, state => {
     panel.Balance { counted_on, members_only, with_offers } = panel.balance(state, state.today(now))
     empty = Gaps(state.targets)
-    var report = Balance { counted_on: date_of(counted_on), shortfall: with_offers.shortfall() }
+    var report = BalanceReport {
+      counted_on: date_of(counted_on),
+      shortfall: with_offers.shortfall(),
+    }
+
     for group in with_offers.groups() {
       counts = GroupBalance {
         target: empty.of(group),
@@ -92,7 +96,7 @@ fn show_forecast(_: Analyst, request: Request, horizon: Horizon) -> Forecast {
 }
 
 data Deadline is http.Query { through: Date? }
-data Departure { member: Member, leaves_on: Date, ending: Ending, by_rotation: Bool }
+data Departure { member: MemberView, leaves_on: Date, ending: Ending, by_rotation: Bool }
 data Departures { departures: List<Departure>, next: Text? }
 Departures is Json { writes_null = true }
 

@@ -5,16 +5,16 @@ import json { Json }
 import time { Date, YearMonth }
 import ./calendar { Day, date_of, month_after, month_of, months_ahead, same_day_in }
 import ./census { Candidate, Census, are_all_candidates, can_move, departures_in, stay_of }
-import ./spreading { Move, Panel, are_allowed, count_in, moved_into, moved_out_of }
+import ./spreading { Move, Schedule, are_allowed, count_in, moved_into, moved_out_of }
 import ./state { State }
 import ./turnover
 
 pub data Retirement { household: Text, leaves_on: Date }
 
 // A month's departures, before the rotation and after it.
-pub data Month { month: YearMonth, before: Int, after: Int }
+pub data MonthTotals { month: YearMonth, before: Int, after: Int }
 
-pub data Plan { retirements: List<Retirement>, months: List<Month>, excess: Int }
+pub data Plan { retirements: List<Retirement>, months: List<MonthTotals>, excess: Int }
 pub Plan is Json
 
 // Plans a rotation, and gives each of its households its retirement.
@@ -51,7 +51,7 @@ pub fn plan(state: State, today: Day, max_departures: Size, limit: Size) -> Plan
     or miss_nobody(result.retirements, state, today, max_departures)
 
   Census { group_sizes, departures, candidates } = Census(state, today)
-  panel = Panel {
+  schedule = Schedule {
     group_sizes,
     turnover_room: List.filled_by(departures.size, month => {
       turnover.room_in(state, month_after(today, month))
@@ -60,22 +60,22 @@ pub fn plan(state: State, today: Day, max_departures: Size, limit: Size) -> Plan
     members: candidates.map(candidate => candidate.member),
   }
 
-  moves = spreading.spread(panel, max_departures, limit)
+  moves = spreading.spread(schedule, max_departures, limit)
   retirements = moves.map(move => {
     candidate = candidates[move.member]
     leaves_on = date_of(same_day_in(month_after(today, move.to), candidate.leaves_on))
     Retirement { household: candidate.id, leaves_on }
   })
 
-  proof moves_are_right(state, today, max_departures, candidates, panel, moves, retirements)
-  months = count_months(panel, moves, today)
+  proof moves_are_right(state, today, max_departures, candidates, schedule, moves, retirements)
+  months = count_months(schedule, moves, today)
   Plan { retirements, excess: months.sum(month => max(month.after - max_departures, 0)), months }
 }
 
-fn count_months(panel: Panel, moves: [Move], today: Day) -> List<Month> {
-  var months = List.filled_by(panel.departures.size, month => {
-    before = panel.departures[month].size
-    Month { month: month_after(today, month), before, after: before }
+fn count_months(schedule: Schedule, moves: [Move], today: Day) -> List<MonthTotals> {
+  var months = List.filled_by(schedule.departures.size, month => {
+    before = schedule.departures[month].size
+    MonthTotals { month: month_after(today, month), before, after: before }
   })
 
   for move in moves {

@@ -86,7 +86,7 @@ fn Model.rotate(edit self, most: Int, limit: Int) -> Plan {
   Plan {
     retirements,
     months: months.filter(month => @departures(month).size > 0).map(month => {
-      Month { month, before: earlier.departures(month).size, after: @departures(month).size }
+      MonthTotals { month, before: earlier.departures(month).size, after: @departures(month).size }
     }),
     excess: months.sum(month => max(@departures(month).size - most, 0)),
   }

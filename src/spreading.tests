@@ -2,8 +2,8 @@ const north: Groups = [0, 1, 2]
 const south: Groups = [3, 4, 5]
 
 // These members are the whole panel, and each of four months has room for two early retirements.
-fn panel_of(members: [Member]) -> Panel {
-  Panel {
+fn schedule_of(members: [MovableMember]) -> Schedule {
+  Schedule {
     group_sizes: List.filled_by(6, group => members.count(member => member.groups.has(group))),
     departures: List.filled_by(4, month => {
       members.filter(member => member.month == month).map(member => member.groups)
@@ -13,13 +13,13 @@ fn panel_of(members: [Member]) -> Panel {
   }
 }
 
-fn leaving_in(month: Int, groups: Groups = north, earliest_month: Int = 0) -> Member {
-  Member { month, earliest_month, groups }
+fn leaving_in(month: Int, groups: Groups = north, earliest_month: Int = 0) -> MovableMember {
+  MovableMember { month, earliest_month, groups }
 }
 
 // Each move's member, and the month that it goes to.
-fn moves_of(members: [Member], max_departures: Size, limit: Size = 99) -> List<(Int, Int)> {
-  spread(panel_of(members), max_departures, limit).map(move => (move.member, move.to))
+fn moves_of(members: [MovableMember], max_departures: Size, limit: Size = 99) -> List<(Int, Int)> {
+  spread(schedule_of(members), max_departures, limit).map(move => (move.member, move.to))
 }
 
 test "the nearest months are filled first, as far as both limits allow" {

@@ -49,7 +49,7 @@ fn check_limit(state: State, day: Day) {
 }
 
 // A member's groups may differ by the day that's looked ahead to, since a new year may begin.
-data Member { id: Text, seniority: (Day, Int), traits: Traits, later_traits: Traits }
+data StayingMember { id: Text, seniority: (Day, Int), traits: Traits, later_traits: Traits }
 
 // Retires, from today, the longest-serving members whom none of their groups needs. Returns their
 // ids. Offers aren't counted, since they may be declined, and nor are members who are about to go.
@@ -61,14 +61,14 @@ pub fn retire_surplus(edit state: State, today: Day, limit: Size) -> List<Text> 
 
   later = today + state.policy.lookahead_days
   (year, later_year) = (calendar.date_of(today).year, calendar.date_of(later).year)
-  var gaps = Gaps(state.targets), later_gaps = Gaps(state.targets), members = List<Member>()
+  var gaps = Gaps(state.targets), later_gaps = Gaps(state.targets), members = List<StayingMember>()
   for row in state.households.all() {
     household = row.value()
     stay = household.current_stay(today) else continue
     is_staying = stay.ending is :term_over and household.is_member_on(later)
     if not (is_staying and household.is_member_on(today)) { continue }
 
-    member = Member {
+    member = StayingMember {
       id: row.key(),
       seniority: (stay.start, household.number),
       traits: household.profile.traits_in(year),

@@ -8,7 +8,7 @@ spec fn stand_for(
   state: State,
   today: Day,
   gaps: Gaps,
-  line: [Candidate],
+  line: [WaitingHousehold],
   pool: [Traits],
   chosen: [Int],
   ids: [Text],
@@ -28,7 +28,7 @@ proof fn picks_are_fair(
   today: Day,
   limit: Size,
   gaps: Gaps,
-  line: [Candidate],
+  line: [WaitingHousehold],
   pool: [Traits],
   chosen: [Int],
   ids: [Text],
@@ -55,7 +55,7 @@ proof fn same_gains(
   state: State,
   today: Day,
   gaps: Gaps,
-  line: [Candidate],
+  line: [WaitingHousehold],
   pool: [Traits],
   chosen: [Int],
   ids: [Text],
