@@ -7,7 +7,7 @@ limits src/main.stet
   // `including` lets an operator link a subfolder to another disk, which they name in MORE_DATA.
   may edit ($DATA or data) including $MORE_DATA
   // So every offer comes from a round, whose choices are proved. test/run.stet writes sample data.
-  only src/panel, test/run may use src/household.Household.invite
+  only src/invitations, test/run may use src/household.Household.invite
   // This skips the library's check of who may change an account.
   only src/accounts may use members.allowed_by_app
   nobody may use saved_state.Tx.skip_proof

@@ -7,8 +7,8 @@ import server/saved_state { Draft }
 import server/verbs { Verbs }
 import ./access { Manager, Role }
 import ./calendar
+import ./paging { Page }
 import ./state { database, SignIns, State }
-import ./views { Page }
 
 // A round reads every household while other writers wait, so their number has a limit.
 pub const max_accounts = 200_000

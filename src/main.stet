@@ -13,8 +13,8 @@ import server/saved_state
 import ./access { Role }
 import ./accounts
 import ./household_routes
+import ./invitations
 import ./manager_routes
-import ./panel
 import ./policy_routes
 import ./report_routes
 import ./rotation_routes
@@ -28,7 +28,7 @@ fn add_routes(edit router: http.Router<Text>) {
   report_routes.add_routes(edit router)
   rotation_routes.add_routes(edit router)
   router.health("/healthz", () => true)
-  router.background(() => jobs.every(database, "invite", 1h, panel.hourly_round))
+  router.background(() => jobs.every(database, "invite", 1h, invitations.hourly_round))
 }
 
 fn sign_in(request: http.SignInRequest) -> auth.SignIn<Text> {

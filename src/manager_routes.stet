@@ -1,5 +1,6 @@
 // What managers do to the panel.
 import error
+import format
 import json { Json }
 import sha256
 import time
@@ -8,11 +9,13 @@ import server/saved_state { Tx }
 import server/verbs { Verbs }
 import ./access { Manager, Role }
 import ./household { RecordedWithdrawal, Status, WithdrawalReason }
-import ./panel { RoundSize }
+import ./invitations
+import ./paging { Page }
 import ./refusals { Refusal }
+import ./rounds { ChangedHouseholds, RoundSize, max_round }
 import ./state { database }
 import ./turnover
-import ./views { HouseholdView, PageSize }
+import ./views { HouseholdView }
 
 pub fn add_routes(edit router: http.Router<Text>) {
   router.read("GET /households", list_households)
@@ -24,19 +27,19 @@ pub fn add_routes(edit router: http.Router<Text>) {
   router.write("POST /households/:id/withdrawal", record_withdrawal)
 }
 
-data Wanted is http.Query { status: Status?, cursor: Text = "", limit: PageSize = 1_000 }
+data Search is http.Query { status: Status?, page: format.Flat<Page> }
 
 // `name` is that of the household's account.
 data Listed { name: Text, household: HouseholdView }
 data HouseholdList { households: List<Listed>, next: Text? }
 HouseholdList is Json { writes_null = true }
 
-fn list_households(_: Manager, request: Request, wanted: Wanted) -> HouseholdList {
-  now = Clock.now()
+fn list_households(_: Manager, request: Request, search: Search) -> HouseholdList {
+  (now, wanted) = (Clock.now(), search.page.value)
   page = database.read(request, state => {
     today = state.today(now)
     state.households.all().page(wanted.cursor, wanted.limit, (id, household) => {
-      if wanted.status is some(status) and household.status(today) != status { return none }
+      if search.status is some(status) and household.status(today) != status { return none }
       some(views.of_household(id, household, today, :manager))
     })
   })
@@ -50,13 +53,12 @@ fn list_households(_: Manager, request: Request, wanted: Wanted) -> HouseholdLis
   HouseholdList { households, next: page.next }
 }
 
-data Round is Json { limit: RoundSize = panel.max_round }
-data Chosen is Json { households: List<Text> }
+data Round is Json { limit: RoundSize = max_round }
 
 fn invite(caller: Manager, request: Request, round: Round) -> Response {
   database.write(request, caller, (state, tx) => {
-    households = panel.invite(edit state, state.today(tx.now), round.limit)
-    http.json_of(200, Chosen { households })
+    households = invitations.invite(edit state, state.today(tx.now), round.limit)
+    http.json_of(200, ChangedHouseholds { households })
   })
 }
 
@@ -73,7 +75,7 @@ fn take_back_offer(caller: Manager, request: Request, id: Str) -> Response {
 fn retire_surplus(caller: Manager, request: Request, round: Round) -> Response {
   database.write(request, caller, (state, tx) => {
     households = turnover.retire_surplus(edit state, state.today(tx.now), round.limit)
-    http.json_of(200, Chosen { households })
+    http.json_of(200, ChangedHouseholds { households })
   })
 }
 

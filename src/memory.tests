@@ -2,7 +2,7 @@
 import tasks
 import ./forecast
 import ./household { Household }
-import ./panel { balance, line_size }
+import ./invitations { balance, line_size }
 import ./profile { Profile }
 import ./rotation
 import ./state { State }

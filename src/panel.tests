@@ -1,10 +1,13 @@
 // Compares the panel with a plain model, which is written from the spec and lives a day at a time.
 // The model keeps no history: it counts days down, and notes who was a member as each day ends.
 import time
+import ./calendar { Day }
 import ./forecast
 import ./household { Household, RecordedWithdrawal }
+import ./invitations { balance, invite }
 import ./policy { Policy, Targets }
 import ./profile { AgeBand, Profile, SizeBand }
+import ./state { State }
 import ./turnover
 
 type Who = Int where 0 <= it <= 4
@@ -483,6 +486,3 @@ test "the rounds after an offer is taken back agree with the model" (
 
   compare(kinds, [3; 6], opening + steps)
 }
-
-// Lets memory.tests line up the pool without running a round.
-pub fn line_size(state: State, today: Day) -> Int { line_up(state, today, today).size }

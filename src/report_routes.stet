@@ -8,11 +8,11 @@ import ./calendar { Day, date_of }
 import ./forecast
 import ./gaps { Gaps }
 import ./household { Household }
-import ./panel
+import ./invitations { Balance }
+import ./paging { Page }
 import ./profile { AgeBand, SizeBand, Traits }
 import ./state { database }
 import ./stay { Ending }
-import ./views { Page }
 
 pub fn add_routes(edit router: http.Router<Text>) {
   router.read("GET /membership/:date", membership)
@@ -58,7 +58,7 @@ data BalanceReport is Json {
 fn balance(_: Analyst, request: Request) -> BalanceReport {
   now = Clock.now()
   database.read(request, state => {
-    panel.Balance { counted_on, members_only, with_offers } = panel.balance(state, state.today(now))
+    Balance { counted_on, members_only, with_offers } = invitations.balance(state, state.today(now))
     empty = Gaps(state.targets)
     var report = BalanceReport {
       counted_on: date_of(counted_on),

@@ -3,8 +3,8 @@ import json { Json }
 import server/http { Request, Response }
 import server/verbs { Verbs }
 import ./access { Manager }
-import ./panel { RoundSize, max_round }
 import ./rotation
+import ./rounds { ChangedHouseholds, RoundSize, max_round }
 import ./state { database }
 
 pub fn add_routes(edit router: http.Router<Text>) {
@@ -35,11 +35,9 @@ fn rotate(caller: Manager, request: Request, wanted: NewRotation) -> Response {
   })
 }
 
-data Canceled is Json { households: List<Text> }
-
 fn cancel(caller: Manager, request: Request) -> Response {
   database.write(request, caller, (state, tx) => {
     households = rotation.cancel(edit state, state.today(tx.now), max_round)
-    http.json_of(200, Canceled { households })
+    http.json_of(200, ChangedHouseholds { households })
   })
 }

@@ -1,14 +1,9 @@
 // How a household is shown to itself and to managers.
 import json { Json }
 import time { Date }
-import server/http
 import ./calendar { Day, date_of }
 import ./household { Household, RecordedWithdrawal, Status, WithdrawalReason }
 import ./stay { Ending, Stay }
-
-pub type PageSize = Int where 1 <= it <= 10_000
-pub data Page { cursor: Text = "", limit: PageSize = 1_000 }
-pub Page is http.Query
 
 pub type Viewer = itself | manager
 

@@ -1,7 +1,7 @@
 // Runs the slowest rotations on the built server, and logs how long they take. It has the most
 // households that it can hold, and all are due to leave on one day, a century from now.
 import exec
-import /src/panel { max_round }
+import /src/rounds { max_round }
 import ./run { add_households, call, expect_count, log_in, start }
 
 fn main() {

@@ -13,9 +13,9 @@ import server/rules
 import server/saved_state { Tx }
 import /src/accounts { max_accounts }
 import /src/household { Household }
-import /src/panel { max_round }
 import /src/policy { Days, Policy }
 import /src/profile { Profile }
+import /src/rounds { max_round }
 import /src/state { database, State }
 
 const region_count = 1_000

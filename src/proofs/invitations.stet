@@ -1,6 +1,6 @@
 // `selection.choose` makes its claims about positions in the line. These lemmas carry them over to
 // the stored households.
-part of panel
+part of invitations
 
 // `gaps`, `line` and `pool` describe the state, and `ids` are the households at the `chosen`
 // places.

@@ -1,18 +1,14 @@
-// What's done to the panel as a whole.
-part proofs/panel
+// The panel's balance against its targets, and the rounds of invitations that fill its gaps.
+part proofs/invitations
 
 import server/saved_state { Tx }
 import ./calendar { Day }
 import ./gaps { Gaps }
 import ./household { Household }
 import ./profile { Group, Traits }
+import ./rounds { max_round }
 import ./selection
 import ./state { State }
-
-// Other writers wait for a change, so one round changes at most this many households.
-pub const max_round = 5_000
-
-pub type RoundSize = Int where 1 <= it <= max_round
 
 // The gaps that invitations have to fill. Members count if they'll still be on the panel on
 // `counted_on`, and an unanswered offer counts as a filled place.
