@@ -8,6 +8,7 @@ import server/saved_state { Tx }
 import server/verbs { Verbs }
 import ./calendar { Day }
 import ./household { Household }
+import ./one_household
 import ./policy { Policy }
 import ./profile { People, Profile, Region }
 import ./refusals { Refusal }
@@ -92,21 +93,11 @@ fn resume(caller: SignedIn<Text>, request: Request) -> Response {
   })
 }
 
-// Anyone may leave at once, so this may use the store's reserve when it's short of room. Everyone
-// shares that reserve, so a repeat saves nothing.
 fn withdraw(caller: SignedIn<Text>, request: Request) -> Response {
   database.write(request, without_keys(caller), (state, tx) => {
-    today = state.today(tx.now)
-    var household = error.found(state.households.get(tx.user_id))
-    if household.status(today) is :withdrawn {
-      tx.rollback()  // Otherwise the day's first change would save the date.
-    } else {
-      tx.allow_when_full()
-      household.withdraw(today)
-      state.households.put(tx.user_id, household)
-    }
-
-    http.json_of(200, views.of_household(tx.user_id, household, today, :itself))
+    (id, today) = (tx.user_id, state.today(tx.now))
+    household = one_household.withdraw(edit state, edit tx, id, today, it => it.withdraw(today))
+    http.json_of(200, views.of_household(id, household, today, :itself))
   })
 }
 
@@ -137,9 +128,9 @@ fn change_own(
   tx: Tx,
   change: fn(edit Household, Day, Policy) fails Refusal,
 ) -> Response {
-  today = state.today(tx.now)
-  var household = error.found(state.households.get(tx.user_id))
-  change(edit household, today, state.policy) catch refusal { fail refusal.to_error() }
-  state.households.put(tx.user_id, household)
-  http.json_of(200, views.of_household(tx.user_id, household, today, :itself))
+  (today, policy) = (state.today(tx.now), state.policy)
+  one_household.change(edit state, tx.user_id, household => {
+    change(edit household, today, policy)
+    http.json_of(200, views.of_household(tx.user_id, household, today, :itself))
+  })
 }

@@ -10,6 +10,7 @@ import server/verbs { Verbs }
 import ./access { Manager, Role }
 import ./household { RecordedWithdrawal, Status, WithdrawalReason }
 import ./invitations
+import ./one_household
 import ./paging { Page }
 import ./refusals { Refusal }
 import ./rounds { ChangedHouseholds, RoundSize, max_round }
@@ -65,9 +66,8 @@ fn invite(caller: Manager, request: Request, round: Round) -> Response {
 fn take_back_offer(caller: Manager, request: Request, id: Str) -> Response {
   database.write(request, caller, (state, tx) => {
     check_is_manager(tx)
-    var household = error.found(state.households.get(id))
-    household.take_back_offer(state.today(tx.now)) catch refusal { fail refusal.to_error() }
-    state.households.put(id, household)
+    today = state.today(tx.now)
+    one_household.change(edit state, id, household => household.take_back_offer(today))
     http.empty(204)
   })
 }
@@ -102,8 +102,6 @@ fn cancel_retirement(caller: Manager, request: Request, id: Str) -> Response {
 
 data Withdrawal is Json { reason: WithdrawalReason }
 
-// Like a household's own withdrawal, this may use the store's reserve. So if the household has
-// already withdrawn, it saves nothing, not even an idempotency key.
 fn record_withdrawal(
   caller: Manager,
   request: Request,
@@ -115,24 +113,13 @@ fn record_withdrawal(
   database.write(request, caller, (state, tx) => {
     check_is_manager(tx)
     today = state.today(tx.now)
-    var household = error.found(state.households.get(id))
-    if household.status(today) is :withdrawn {
-      tx.rollback()  // Otherwise the day's first change would save the date.
-    } else {
-      tx.allow_when_full()
-      account = tx.members.get(tx.user_id) else panic("an account is never removed")
-      record = RecordedWithdrawal {
-        on: today,
-        reason: withdrawal.reason,
-        by: account.name,
-        key_hash,
-      }
-
+    account = tx.members.get(tx.user_id) else panic("an account is never removed")
+    record = RecordedWithdrawal { on: today, reason: withdrawal.reason, by: account.name, key_hash }
+    household = one_household.withdraw(edit state, edit tx, id, today, it => {
       // The store answers a repeat itself, but only for a day.
-      if household.has_recorded(record) { fail Refusal.already_done.to_error() }
-      household.record_withdrawal(record)
-      state.households.put(id, household)
-    }
+      if it.has_recorded(record) { fail Refusal.already_done }
+      it.record_withdrawal(record)
+    })
 
     http.json_of(200, views.of_household(id, household, today, :manager))
   })

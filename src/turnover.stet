@@ -1,9 +1,9 @@
 // Early retirements, and the monthly limit on them.
-import error
 import time { YearMonth }
 import ./calendar { Day }
 import ./gaps { Gaps }
 import ./household { Household }
+import ./one_household
 import ./profile { Traits }
 import ./refusals { Refusal }
 import ./state { State, count_after_round, stays_within_limit }
@@ -20,22 +20,24 @@ pub fn plan(edit state: State, id: Str, today: Day, day: Day, by_rotation: Bool 
 
 // This leaves the turnover limit to its caller.
 fn retire(edit state: State, id: Str, today: Day, day: Day, by_rotation: Bool = false) {
-  var household = error.found(state.households.get(id))
-  household.plan_retirement(today, day, by_rotation) catch refusal { fail refusal.to_error() }
-  state.households.put(id, household)
+  one_household.change(
+    edit state,
+    id,
+    household => household.plan_retirement(today, day, by_rotation),
+  )
 }
 
 pub fn cancel(edit state: State, id: Str, today: Day) {
-  var household = error.found(state.households.get(id))
-  household.cancel_retirement(today) catch refusal { fail refusal.to_error() }
-  state.households.put(id, household)
+  one_household.change(edit state, id, household => household.cancel_retirement(today))
 }
 
 // A withdrawal gives a planned retirement's place back, so its month may have no room for it now.
 pub fn undo_withdrawal(edit state: State, id: Str, today: Day) -> Household {
-  var household = error.found(state.households.get(id))
-  household.undo_withdrawal(today) catch refusal { fail refusal.to_error() }
-  state.households.put(id, household)
+  household = one_household.change(edit state, id, it => {
+    it.undo_withdrawal(today)
+    copy it
+  })
+
   if household.current_stay(today) is some(stay) and stay.ending is :retired {
     check_limit(state, stay.end)
   }
