@@ -1,12 +1,12 @@
 // The stored data, and the rules that every change to it has to pass.
-part retirement_counts, proofs/state
+part retirement_counts, state_rules, proofs/state
 
 import time { YearMonth }
 import server/saved_state { Tx }
 import server/store
 import ./access { Role }
 import ./calendar { Day }
-import ./household { Household }
+import ./household { Household, RecordedWithdrawal }
 import ./policy { Policy, Targets }
 
 // A rest lasts at least a day, so no household is retired twice on the same one.
@@ -64,25 +64,6 @@ pub proof fn new_state_is_valid() {
   claim State {}.has_valid_households() and State {}.is_within_limit(State {}.last_change_on)
 }
 
-// Whether the caller is a manager or an admin, and all that they've done to this row is to withdraw
-// it, with a record in their own name.
-fn is_recorded_withdrawal(old_row: Household?, new_row: Household?, tx: Tx, today: Day) -> Bool {
-  old_row is some(earlier)
-    and new_row is some(row)
-    and tx.role >= Role.manager.rank
-    and tx.members.get(tx.user_id) is some(account)
-    and row.is_withdrawn_by(account.name, earlier, today)
-}
-
-// Whether the caller is a manager or an admin, and all that they've done to this row is to take
-// back its offer.
-fn is_taking_back_offer(old_row: Household?, new_row: Household?, tx: Tx, today: Day) -> Bool {
-  old_row is some(earlier)
-    and new_row is some(row)
-    and tx.role >= Role.manager.rank
-    and row.has_offer_taken_back(earlier, today)
-}
-
 pub State is saved_state.Stored {
   keeps_members = true
   keeps_jobs = true
@@ -91,102 +72,49 @@ pub State is saved_state.Stored {
     after.last_change_on = before.today(tx.now)
   }
 
+  // state_rules.stet defines each rule, and most are enforced twice. `keeps_rule` runs on every
+  // change, and refuses one that breaks the rule. `proved require` never runs. It has `stet prove`
+  // show that no route or job makes such a change, so a mistake is found before anyone gets a 500.
   fn rules(before: State, after: State, edit tx: Tx) {
-    // A new table won't compile until it's listed here.
-    State { households, policy, targets: _, last_change_on, sign_ins: _ } = after
-    today = before.today(tx.now)
+    // A new table won't compile until it's listed here, so that its rules aren't forgotten.
+    State { households: _, policy: _, targets: _, last_change_on: _, sign_ins: _ } = after
+    it = Change { before, after, today: before.today(tx.now) }
 
-    date_is_today = last_change_on == today and today >= before.last_change_on
-    kept_date = tx.keeps_rule("the panel's date never goes back", date_is_today)
-    proved require kept_date
+    date = tx.keeps_rule("the panel's date never goes back", it.is_dated_today())
+    proved require date
 
-    // A stay that was dropped, ended sooner or given other terms would take its rest with it.
-    keeps_past = households.all_changes(before.households, (_, old_row, new_row) => {
-      old_row is not some(earlier)
-        or (new_row is some(row)
-          and row.has_stays_of(earlier, today)
-          and row.has_profiles_of(earlier, today))
-    })
+    past = tx.keeps_rule("a household keeps its past, and its stays' terms", it.keeps_the_past())
+    proved require past
 
-    kept_past = tx.keeps_rule("a household keeps its past, and its stays' terms", keeps_past)
-    proved require kept_past
+    joining = tx.keeps_rule("a stay begins today, on the terms in force", it.begins_stays_today())
+    proved require joining
 
-    joins_today = households.all_changes(before.households, (_, old_row, new_row) => {
-      new_row is not some(row) or row.joins_on(today, before.policy, old_row?.stays.size else 0)
-    })
+    offers = tx.keeps_rule("an offer goes to a household that's eligible today", it.offers_fairly())
+    proved require offers
 
-    kept_joins_today = tx.keeps_rule("a stay begins today, on the terms in force", joins_today)
-    proved require kept_joins_today
+    choices = tx.keeps_rule("only a household answers for itself", it.chooses_for_nobody_else(tx))
+    proved require choices
 
-    offers_are_due = households.all_changes(before.households, (_, old_row, new_row) => {
-      new_row?.answer_by is none
-        or new_row?.answer_by == old_row?.answer_by
-        or old_row?.is_eligible(today) == true
-    })
+    taking_back = tx.keeps_rule("only a manager takes back an offer", it.takes_back_as_manager(tx))
+    proved require taking_back
 
-    kept_offers =
-      tx.keeps_rule("an offer goes to a household that's eligible today", offers_are_due)
-    proved require kept_offers
+    records = tx.keeps_rule("a withdrawal's record is true, and is kept", it.keeps_true_records(tx))
+    proved require records
 
-    speaks_for_itself = households.all_changes(before.households, (id, old_row, new_row) => {
-      id == tx.user_id
-        or (old_row is some(earlier)
-          and new_row is some(row)
-          and row.has_choices_of(earlier, today))
-        or is_recorded_withdrawal(old_row, new_row, tx, today)
-        or is_taking_back_offer(old_row, new_row, tx, today)
-    })
+    keys = tx.keeps_rule("a key records a household's withdrawal once", it.reuses_no_key())
+    proved require keys
 
-    kept_speaks_for_itself = tx.keeps_rule("only a household answers for itself", speaks_for_itself)
-    proved require kept_speaks_for_itself
+    notice = tx.keeps_rule("a rotation gives the minimum stay and the notice", it.rotates_fairly())
+    proved require notice
 
-    // An offer that ends in any other way leaves a stay, a wait or a withdrawal.
-    offers_stand = households.all_changes(before.households, (_, old_row, new_row) => {
-      old_row?.has_offer(today) != true
-        or new_row?.is_eligible(today) != true
-        or is_taking_back_offer(old_row, new_row, tx, today)
-    })
+    // These two only run. What's proved is the limit itself, below.
+    tx.guard_rule("no retirement takes a month past the turnover limit", it.retires_within_limit())
+    tx.guard_rule("the turnover limit isn't lowered below what's planned", it.limit_covers_plans())
 
-    kept_offers_stand = tx.keeps_rule("only a manager takes back an offer", offers_stand)
-    proved require kept_offers_stand
-
-    keeps_records = households.all_changes(before.households, (_, old_row, new_row) => {
-      (new_row?.recorded_withdrawals else []) == (old_row?.recorded_withdrawals else [])
-        or is_recorded_withdrawal(old_row, new_row, tx, today)
-    })
-
-    kept_records = tx.keeps_rule("a withdrawal's record is true, and is kept", keeps_records)
-    proved require kept_records
-
-    records_once = households.all_changes(before.households, (_, old_row, new_row) => {
-      earlier = old_row else return true
-      added = new_row?.recorded_withdrawals.get(earlier.recorded_withdrawals.size) else return true
-      not earlier.has_recorded(added)
-    })
-
-    kept_records_once = tx.keeps_rule("a key records a household's withdrawal once", records_once)
-    proved require kept_records_once
-
-    gives_notice = households.all_changes(before.households, (_, old_row, new_row) => {
-      new_row is not some(row) or row.is_rotated_fairly(old_row, today, before.policy)
-    })
-
-    kept_notice = tx.keeps_rule("a rotation gives the minimum stay and the notice", gives_notice)
-    proved require kept_notice
-
-    limit = policy.monthly_turnover_limit
-    within_limit =
-      after.months_with_new_retirements(before).all(month => after.retirements_in(month) <= limit)
-    tx.guard_rule("no retirement takes a month past the turnover limit", within_limit)
-
-    limit_covers_plans =
-      limit >= before.policy.monthly_turnover_limit or after.fits_turnover_limit(today)
-    tx.guard_rule("the turnover limit isn't lowered below what's planned", limit_covers_plans)
-
-    // The rules above are tested on each change. These two are about every row, so they're only
-    // proved: a new State meets them (`new_state_is_valid`), and every route and job keeps them.
+    // These two are about every row, so they're only proved: a new State meets them
+    // (`new_state_is_valid`), and every route and job keeps them.
     if not tx.skips_proof {
-      proof keeps_limit(before, after, today)
+      proof keeps_limit(before, after, it.today)
       proved require if before.is_within_limit(before.last_change_on) {
         after.is_within_limit(after.last_change_on)
       }
