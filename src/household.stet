@@ -1,5 +1,7 @@
 // One household, and all that has happened to it. Every method that changes it is given today's
 // date, and leaves the days before that as they were.
+part household_comparisons, proofs/household
+
 import server/store
 import ./calendar { Day }
 import ./policy { Policy }
@@ -47,6 +49,16 @@ pub fn Household.new(today: Day, number: Int, take profile: Profile) -> Househol
   Household { number, profile, waits_until: today }
 }
 
+// ## Where it stands
+
+pub fn Household.status(self, today: Day) -> Status {
+  if @has_withdrawn { return :withdrawn }
+  if @is_member_on(today) { return :member }
+  if @current_stay(today) is not none { return :paused }
+  if @has_offer(today) { return :invited }
+  if @is_eligible(today) { :waiting } else { :resting }
+}
+
 // Whether it's in the valid membership of that day.
 pub fn Household.is_member_on(self, day: Day) -> Bool {
   claim if result {
@@ -60,77 +72,6 @@ pub fn Household.is_member_on(self, day: Day) -> Bool {
 pub fn Household.current_stay(self, today: Day) -> read Stay? {
   stay = try @stays.last()
   if stay.covers(today) { stay } else { none }
-}
-
-// Whether it has each of the stays that it had `earlier`, changed at most from today on.
-pub fn Household.has_stays_of(self, earlier: Household, today: Day) -> Bool {
-  earlier.stays.size <= @stays.size
-    and every at in 0..earlier.stays.size { @stays[at].continues(earlier.stays[at], today) }
-}
-
-// Whether it has the profile that it had `earlier` for each day of a stay before today.
-pub fn Household.has_profiles_of(self, earlier: Household, today: Day) -> Bool {
-  (@profile == earlier.profile and @former_profiles == earlier.former_profiles)
-    or every at in 0..earlier.stays.size {
-      every day in earlier.stays[at].start..min(earlier.stays[at].end, today) {
-        @profile_on(day) == earlier.profile_on(day)
-      }
-    }
-}
-
-// Whether it has made no choice since `earlier`: its profile is the same, and it hasn't answered an
-// offer, paused, resumed, withdrawn, taken a withdrawal back or volunteered.
-pub fn Household.has_choices_of(self, earlier: Household, today: Day) -> Bool {
-  @profile == earlier.profile
-    and @has_withdrawn == earlier.has_withdrawn
-    and (@answer_by is not none or earlier.answer_by is none)
-    and @stays.size == earlier.stays.size
-    and every at in 0..@stays.size { @stays[at].has_choices_of(earlier.stays[at], today) }
-}
-
-// Whether it's just as its own withdrawal today would have left `earlier`, but for one more record,
-// which has today's date and that name.
-pub fn Household.is_withdrawn_by(self, name: Str, earlier: Household, today: Day) -> Bool {
-  var without_record = copy self
-  record = without_record.recorded_withdrawals.pop() else return false
-  if earlier.has_withdrawn or record.on != today or record.by != name { return false }
-  if earlier.stays.last() is some(stay) and stay.start > today { return false }
-
-  var by_itself = copy earlier
-  by_itself.withdraw(today)
-  without_record == by_itself
-}
-
-// Whether it has a record that the same manager made under the same key.
-pub fn Household.has_recorded(self, record: RecordedWithdrawal) -> Bool {
-  record.key_hash is not none
-    and @recorded_withdrawals.any(it => it.by == record.by and it.key_hash == record.key_hash)
-}
-
-// Whether it's `earlier` without its open offer, and in line again from today.
-pub fn Household.has_offer_taken_back(self, earlier: Household, today: Day) -> Bool {
-  earlier.has_offer(today) and self == Household { ..earlier, answer_by: none, waits_until: today }
-}
-
-// Whether each stay after the first `known` ones begins today, on the policy's terms.
-pub fn Household.joins_on(self, today: Day, policy: Policy, known: Size) -> Bool {
-  every at in known..@stays.size {
-    @stays[at].start == today
-      and @stays[at].term_days == policy.max_stay_days
-      and @stays[at].rest_days == policy.rest_days
-  }
-}
-
-// Whether each retirement that a rotation has planned since `earlier` gives it the policy's minimum
-// stay and notice. One that an undo brings back had those when it was planned.
-pub fn Household.is_rotated_fairly(self, earlier: Household?, today: Day, policy: Policy) -> Bool {
-  every at, stay in @stays {
-    not stay.by_rotation
-      or (earlier?.stays.get(at) is some(was) and was.by_rotation and was.end == stay.end)
-      or earlier?.stays.get(at)?.is_withdrawal_of(stay, today) == true
-      or (stay.end - stay.start >= policy.rotation_min_stay_days
-        and stay.end - today >= policy.rotation_notice_days)
-  }
 }
 
 pub fn Household.has_offer(self, today: Day) -> Bool { @answer_by is some(last) and today <= last }
@@ -149,22 +90,29 @@ pub fn Household.is_eligible(self, today: Day) -> Bool {
   not @has_withdrawn and @has_rested(today) and @waits_until <= today and not @has_offer(today)
 }
 
-pub fn Household.status(self, today: Day) -> Status {
-  if @has_withdrawn { return :withdrawn }
-  if @is_member_on(today) { return :member }
-  if @current_stay(today) is not none { return :paused }
-  if @has_offer(today) { return :invited }
-  if @is_eligible(today) { :waiting } else { :resting }
-}
-
 pub fn Household.profile_on(self, day: Day) -> read Profile {
   former = @former_profiles.first_where(former => day < former.until) else return @profile
   former.profile
 }
 
+// The first day off the panel of each early retirement, whether it's past or planned.
+pub fn Household.retirement_days(self) -> List<Day> {
+  claim every day: Day { result.has(day) == @is_retired_on(day) }
+
+  @stays.filter_map(stay => if stay.ending is :retired { some(stay.end) } else { none })
+}
+
+// Whether it has a record that the same manager made under the same key.
+pub fn Household.has_record_with_key_of(self, record: RecordedWithdrawal) -> Bool {
+  record.key_hash is not none
+    and @recorded_withdrawals.any(it => it.by == record.by and it.key_hash == record.key_hash)
+}
+
+// ## What it does, and what is done to it
+
 pub fn Household.set_profile(edit self, today: Day, take profile: Profile) {
   claim @profile == old profile and identical(@stays, old @stays)
-  claim @has_profiles_of(old self, today)
+  claim @keeps_past_profiles_of(old self, today)
 
   // A profile is only kept if it ended a day of a stay, so that other edits don't grow the row.
   has_served = @stays.any(stay => {
@@ -292,7 +240,8 @@ pub fn Household.record_withdrawal(edit self, take record: RecordedWithdrawal) {
   require @stays.last() is not some(stay) or stay.start <= record.on
 
   claim never panics
-  claim (old self).has_withdrawn or @is_withdrawn_by((old record).by, old self, (old record).on)
+  claim (old self).has_withdrawn
+    or @was_only_withdrawn_by((old record).by, old self, (old record).on)
   claim @recorded_withdrawals == old @recorded_withdrawals + [old record]
 
   @withdraw(record.on)
@@ -330,17 +279,6 @@ pub fn Household.volunteer(edit self, today: Day) {
   @waits_until = max(@waits_until, today)
 }
 
-// The first day off the panel of each early retirement, whether it's past or planned.
-pub fn Household.retirement_days(self) -> List<Day> {
-  claim every day: Day { result.has(day) == @is_retired_on(day) }
-
-  @stays.filter_map(stay => if stay.ending is :retired { some(stay.end) } else { none })
-}
-
-pub spec fn Household.is_retired_on(self, day: Int) -> Bool {
-  any stay in @stays { stay.ending is :retired and stay.end == day }
-}
-
 pub fn Household.plan_retirement(edit self, today: Day, day: Day, by_rotation: Bool = false) {
   claim if succeeds and day == today { @is_just_retired(old self, today) }
   claim @has_same_past(old self, today)
@@ -359,32 +297,10 @@ pub fn Household.cancel_retirement(edit self, today: Day) {
   @stays[@stays.size - 1].end_on(stay.term_end(), :term_over)
 }
 
-// What the store's rules ask of a changed row is enough for analysts to see the same for each day
-// that has ended, and for no rest to be cut short.
-pub proof fn rules_keep_the_past(earlier: Household, later: Household, today: Day, policy: Policy) {
-  require later.has_stays_of(earlier, today), later.has_profiles_of(earlier, today)
-  require later.joins_on(today, policy, earlier.stays.size)
+// ## What the claims mean
 
-  claim every day: Day {
-    if day < today { later.is_member_on(day) == earlier.is_member_on(day) }
-  }
-
-  claim every day: Day {
-    if day < today and earlier.is_member_on(day) {
-      later.profile_on(day) == earlier.profile_on(day)
-    }
-  }
-
-  claim every at, stay in earlier.stays {
-    later.stays[at].rested_on() >= min(stay.end, today) + stay.rest_days
-  }
-}
-
-// A new row isn't in the membership of any day that has ended.
-pub proof fn newcomer_has_no_past(household: Household, today: Day, policy: Policy) {
-  require household.joins_on(today, policy, 0)
-
-  claim every day: Day { day >= today or not household.is_member_on(day) }
+pub spec fn Household.is_retired_on(self, day: Int) -> Bool {
+  any stay in @stays { stay.ending is :retired and stay.end == day }
 }
 
 // True of every stored household on the panel's date, and so on any later day.
@@ -392,13 +308,6 @@ pub spec fn Household.is_valid_on(self, today: Day) -> Bool {
   every stay in @stays {
     stay.start <= today and (@answer_by is none or stay.rested_on() <= today)
   }
-}
-
-// So the gaps never count one household as both a member and an offer.
-pub proof fn invitee_is_no_member(household: Household, today: Day, day: Day) {
-  require household.is_valid_on(today), today <= day
-
-  claim not (household.has_offer(today) and household.is_member_on(day))
 }
 
 pub spec fn Household.differs_only_in_offer(self, earlier: Household) -> Bool {
@@ -417,9 +326,9 @@ pub spec fn Household.differs_only_in_end(self, earlier: Household, today: Day) 
 // It's `earlier`, but its stay has been ended today by an early retirement.
 pub spec fn Household.is_just_retired(self, earlier: Household, today: Day) -> Bool {
   identical(self, Household { ..earlier, stays: @stays })
-    and @has_choices_of(earlier, today)
+    and @made_no_choice_since(earlier, today)
     and (@is_valid_on(today) or not earlier.is_valid_on(today))
-    and @has_stays_of(earlier, today)
+    and @continues_stays_of(earlier, today)
     and @current_stay(today) is none
     and @is_retired_on(today)
     and every day: Day {

@@ -117,7 +117,7 @@ fn record_withdrawal(
     record = RecordedWithdrawal { on: today, reason: withdrawal.reason, by: account.name, key_hash }
     household = one_household.withdraw(edit state, edit tx, id, today, it => {
       // The store answers a repeat itself, but only for a day.
-      if it.has_recorded(record) { fail Refusal.already_done }
+      if it.has_record_with_key_of(record) { fail Refusal.already_done }
       it.record_withdrawal(record)
     })
 

@@ -19,15 +19,15 @@ fn Change.keeps_the_past(self) -> Bool {
   @all_households((_, old_row, new_row) => {
     earlier = old_row else return true
     row = new_row else return false
-    row.has_stays_of(earlier, @today) and row.has_profiles_of(earlier, @today)
+    row.continues_stays_of(earlier, @today) and row.keeps_past_profiles_of(earlier, @today)
   })
 }
 
 fn Change.begins_stays_today(self) -> Bool {
   @all_households((_, old_row, new_row) => {
     row = new_row else return true
-    earlier = old_row else return row.joins_on(@today, @before.policy, known: 0)
-    row.joins_on(@today, @before.policy, known: earlier.stays.size)
+    earlier = old_row else return row.all_new_stays_begin_on(@today, @before.policy, known: 0)
+    row.all_new_stays_begin_on(@today, @before.policy, known: earlier.stays.size)
   })
 }
 
@@ -46,7 +46,7 @@ fn Change.chooses_for_nobody_else(self, tx: Tx) -> Bool {
     if id == tx.user_id { return true }
     earlier = old_row else return false
     row = new_row else return false
-    row.has_choices_of(earlier, @today)
+    row.made_no_choice_since(earlier, @today)
       or manager_recorded_withdrawal(earlier, row, tx, @today)
       or manager_took_back_offer(earlier, row, tx, @today)
   })
@@ -76,14 +76,14 @@ fn Change.reuses_no_key(self) -> Bool {
     earlier = old_row else return true
     row = new_row else return true
     added = row.recorded_withdrawals.get(earlier.recorded_withdrawals.size) else return true
-    not earlier.has_recorded(added)
+    not earlier.has_record_with_key_of(added)
   })
 }
 
 fn Change.rotates_fairly(self) -> Bool {
   @all_households((_, old_row, new_row) => {
     row = new_row else return true
-    row.is_rotated_fairly(old_row, @today, @before.policy)
+    row.all_new_rotations_are_fair(old_row, @today, @before.policy)
   })
 }
 
@@ -104,11 +104,11 @@ fn records_of(row: Household?) -> [RecordedWithdrawal] { row?.recorded_withdrawa
 fn manager_recorded_withdrawal(earlier: Household, row: Household, tx: Tx, today: Day) -> Bool {
   tx.role >= Role.manager.rank
     and tx.members.get(tx.user_id) is some(account)
-    and row.is_withdrawn_by(account.name, earlier, today)
+    and row.was_only_withdrawn_by(account.name, earlier, today)
 }
 
 // Whether the caller is a manager or an admin, and all that they've done to this row is to take
 // back its offer.
 fn manager_took_back_offer(earlier: Household, row: Household, tx: Tx, today: Day) -> Bool {
-  tx.role >= Role.manager.rank and row.has_offer_taken_back(earlier, today)
+  tx.role >= Role.manager.rank and row.only_lost_offer_since(earlier, today)
 }

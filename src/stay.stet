@@ -103,7 +103,7 @@ pub fn Stay.is_withdrawal_of(self, running: Stay, day: Day) -> Bool {
 }
 
 // Whether it has the pauses of `earlier`, and no withdrawal has been made or taken back since then.
-pub fn Stay.has_choices_of(self, earlier: Stay, today: Day) -> Bool {
+pub fn Stay.has_no_choice_since(self, earlier: Stay, today: Day) -> Bool {
   @pauses == earlier.pauses
     and (@ending is not :withdrew or earlier.ending is :withdrew)
     and not earlier.is_withdrawal_of(self, today)

@@ -108,7 +108,7 @@ spec fn retires_just(ids: [Text], after: State, before: State, today: Day) -> Bo
       after.households.row(id) is some(household)
         and before.households.row(id) is some(earlier)
         and household.is_just_retired(earlier, today)
-        and household.is_rotated_fairly(earlier, today, before.policy)
+        and household.all_new_rotations_are_fair(earlier, today, before.policy)
     } else {
       identical(after.households.row(id), before.households.row(id))
     }
