@@ -114,7 +114,7 @@ pub State is saved_state.Stored {
     // These two are about every row, so they're only proved: a new State meets them
     // (`new_state_is_valid`), and every route and job keeps them.
     if not tx.skips_proof {
-      proof keeps_limit(before, after, it.today)
+      proof keeps_limit(before, after, before.last_change_on, it.today)
       proved require if before.is_within_limit(before.last_change_on) {
         after.is_within_limit(after.last_change_on)
       }

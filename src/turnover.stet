@@ -6,7 +6,7 @@ import ./household { Household }
 import ./one_household
 import ./profile { Traits }
 import ./refusals { Refusal }
-import ./state { State, count_after_round, stays_within_limit }
+import ./state { State, count_after_round, keeps_limit }
 
 // `day` is the household's first day off the panel, and the retirement counts in that day's month.
 // This replaces any retirement that was planned for it.
@@ -15,7 +15,7 @@ pub fn plan(edit state: State, id: Str, today: Day, day: Day, by_rotation: Bool 
 
   retire(edit state, id, today, day, by_rotation)
   check_limit(state, day)
-  proof stays_within_limit(old state, state, today)
+  proof keeps_limit(old state, state, today, today)
 }
 
 // This leaves the turnover limit to its caller.

@@ -40,30 +40,15 @@ proof fn days_of_month(month: YearMonth, day: Day) {
     == (month.first_day().day_number() <= day <= month.last_day().day_number())
 }
 
-// It's enough that each new retirement is in a month that's within the limit, and that a lower
-// limit still covers every month.
-proof fn keeps_limit(before: State, after: State, today: Day) {
-  claim if before.is_within_limit(before.last_change_on)
-      and before.last_change_on <= today
+// If the limit held on the day `since` and isn't lowered, it's enough that each new retirement is
+// in a month that's within it.
+pub proof fn keeps_limit(before: State, after: State, since: Day, today: Day) {
+  claim if before.is_within_limit(since)
+      and since <= today
       and before.policy.monthly_turnover_limit <= after.policy.monthly_turnover_limit
       and has_room_for_new_retirements(before, after) {
     after.is_within_limit(today)
   }
-
-  prove every month: YearMonth {
-    not has_no_new_retirement(before, after, month)
-      or after.retired_in(month) <= before.retired_in(month)
-  } by {
-    no_more_in(before, after, month)
-  }
-}
-
-// The same for one step of a change, which leaves the limit as it is.
-pub proof fn stays_within_limit(before: State, after: State, today: Day) {
-  require before.policy.monthly_turnover_limit == after.policy.monthly_turnover_limit
-  require has_room_for_new_retirements(before, after)
-
-  claim after.is_within_limit(today) or not before.is_within_limit(today)
 
   prove every month: YearMonth {
     not has_no_new_retirement(before, after, month)
