@@ -136,6 +136,18 @@ test "an undo doesn't use a full disk's reserve" with scenarios {
   })
 }
 
+test "on a full disk, a day doesn't become final until a change is saved" with scenarios {
+  with_ann_and_bo((root, ann, bo) => {
+    fill_disk()
+    withdraw(bo)  // The store now knows that the disk is full.
+    move_clock(day)
+    wait(1h, jumps: 10)
+    expect root.get("/membership/2027-06-10").json_at("is_final") == "false"
+    withdraw(ann)
+    expect root.get("/membership/2027-06-10").json_at("is_final") == "true"
+  })
+}
+
 // ## One account can't use up the reserve
 
 // The store's reserve has room for about 4,000 withdrawals.

@@ -26,6 +26,16 @@ test "a 21st session ends the least recently used, and signing out ends just one
   })
 }
 
+test "a session lasts 30 days, even if it's in use" with scenarios {
+  with_server(() => {
+    ann = sign_up("ann")
+    move_clock(day * 30 - 1m)
+    expect statuses_of([ann]) == [200]
+    move_clock(2m)
+    expect statuses_of([ann]) == [401]
+  })
+}
+
 test "an account can sign in 20 times a day, and being refused ends no session" with scenarios {
   with_server(() => {
     _ = register("ann", "north")
