@@ -13,10 +13,7 @@ pub inline fn change<R>(
   id: Str,
   action: fn(edit Household) -> R fails Refusal,
 ) -> R {
-  var household = error.found(state.households.get(id))
-  outcome = action(edit household) catch refusal { fail refusal.to_error() }
-  state.households.put(id, household)
-  outcome
+  act_and_save(edit state, id, error.found(state.households.get(id)), action)
 }
 
 // Has the household `leave`, and returns it. Anyone may leave at once, so this may use the store's
@@ -29,14 +26,26 @@ pub inline fn withdraw(
   today: Day,
   leave: fn(edit Household) fails Refusal,
 ) -> Household {
-  change(edit state, id, household => {
-    if household.status(today) is :withdrawn {
-      tx.rollback()
-    } else {
-      tx.allow_when_full()
-      leave(edit household)
-    }
+  household = error.found(state.households.get(id))
+  if household.status(today) is :withdrawn {
+    tx.rollback()
+    return household
+  }
 
-    copy household
+  tx.allow_when_full()
+  act_and_save(edit state, id, household, it => {
+    leave(edit it)
+    copy it
   })
+}
+
+inline fn act_and_save<R>(
+  edit state: State,
+  id: Str,
+  take household: Household,
+  action: fn(edit Household) -> R fails Refusal,
+) -> R {
+  outcome = action(edit household) catch refusal { fail refusal.to_error() }
+  state.households.put(id, household)
+  outcome
 }
